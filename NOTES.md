@@ -1,0 +1,22 @@
+# Notes
+
+## Open questions
+- **What may rounding change?** The spec moves cuts to round numbers "where that changes nothing".
+  That's read strictly: no example changes band. A rounder cut that would move examples at no cost
+  isn't taken.
+- **Is a band's size a count or a share?** It's a count of examples. A caller with a share works the
+  count out.
+- **Must every action be used?** No. An action with no minimum size gets an empty band if that's
+  cheapest. A minimum of 1 forces it into the table.
+- **How far is a cut shifted?** By the least that changes anything: past the nearest score below it,
+  and past the nearest one above it. The other cuts aren't fitted again.
+
+## Rules that always hold
+1. Examples with equal scores land in the same band.
+2. Actions keep the order that I declared: a higher score never gets an earlier action.
+3. No other cuts that meet my size limits cost less on my examples.
+4. No band is smaller than I asked. If that can't be done I'm told so, and I'm never told so when it
+   can.
+5. Rounding a cut never moves one of my examples to another band.
+6. The counts and costs that I'm shown, for the table and for each shift, are the ones that I'd get
+   by running my examples through those cuts.
