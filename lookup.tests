@@ -1,0 +1,34 @@
+const infinity = F64.infinity()
+
+fn triage(cuts: [F64]) -> Table? { Table.of(["accept", "review", "reject"], cuts) }
+
+fn action(cuts: [F64], score: F64) -> Text? {
+  lookup = triage(cuts) else panic("the cuts are in order")
+  lookup.action_for(score)
+}
+
+test "a score on a cut gets the action above it" {
+  expect action([0.3, 0.7], 0.29) == "accept"
+  expect action([0.3, 0.7], 0.3) == "review"
+  expect action([0.3, 0.7], 0.69) == "review"
+  expect action([0.3, 0.7], 0.7) == "reject"
+  expect action([0.0, 0.7], each(0.0, -0.0)) == "review"
+}
+
+test "an action with an empty band is never chosen" {
+  expect action([0.5, 0.5], 0.49) == "accept"
+  expect action([0.5, 0.5], 0.5) == "reject"
+  expect action([-infinity, infinity], each(-F64.max_value(), 0.0, F64.max_value())) == "review"
+}
+
+test "a score that isn't finite gets no action" {
+  expect action([0.3, 0.7], each(F64.nan(), infinity, -infinity)) is none
+}
+
+test "a table needs the right number of cuts, in order" {
+  expect triage([0.3]) is none
+  expect triage([0.7, 0.3]) is none
+  expect triage([F64.nan(), 0.3]) is none
+  expect Table.of([], []) is none
+  expect Table.of(["accept"], []) is not none
+}
