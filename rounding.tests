@@ -1,0 +1,45 @@
+test "the largest step that fits is chosen" {
+  expect roundest_between(0.27, 0.34) == 0.3
+  expect roundest_between(0.31, 0.39) == 0.35
+  expect roundest_between(0.301, 0.339) == 0.32
+  expect roundest_between(0.31, 0.33) == 0.32
+  expect roundest_between(0.12, 0.93) == 0.5
+  expect roundest_between(0.93, 1.4) == 1.0
+  expect roundest_between(612.0, 688.0) == 650.0
+  expect roundest_between(-0.34, -0.27) == -0.3
+  expect roundest_between(-7.0, 9000.0) == 0.0
+  expect roundest_between(1e-300, 1.5e300) == 1e300
+  expect roundest_between(0.0, 1.2e-300) == 1e-300
+}
+
+test "a cut may equal the higher score, but not the lower one" {
+  expect roundest_between(0.29, 0.3) == 0.3
+  expect roundest_between(0.3, 0.31) == 0.31
+  expect roundest_between(-0.3, -0.29) == -0.29
+  expect roundest_between(50.0, 51.0) == 51.0
+  expect roundest_between(-1.0, -0.0).bits() == 0
+}
+
+test "neighboring floats are told apart" {
+  low = each(0.0, 0.3, 1.0, -1.0, 1e23, 5e-324, -5e-324, -F64.max_value())
+  high = low.nextafter(F64.infinity())
+  expect roundest_between(low, high) == high
+}
+
+test "any two floats have a cut between them" (a: u64, b: u64) {
+  (x, y) = (F64.from_bits(a), F64.from_bits(b))
+  if not x.is_finite() or not y.is_finite() or x == y { return }
+  expect min(x, y) < roundest_between(min(x, y), max(x, y)) <= max(x, y)
+}
+
+test "it agrees with a search of every thousandth in the gap" (start: i16, width: u8) {
+  (low, high) = (Int(start), Int(start) + 1 + Int(width))
+  gap = List.filled_by(high - low, at => low + 1 + at)
+  for step in [10_000, 5000, 1000, 500, 100, 50, 10, 5, 1] {
+    multiples = gap.filter(thousandths => thousandths % step == 0)
+    if multiples.is_empty() { continue }
+    middle = multiples[(multiples.size - 1) / 2]
+    expect roundest_between(F64(low) / 1000.0, F64(high) / 1000.0) == F64(middle) / 1000.0
+    return
+  }
+}
