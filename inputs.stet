@@ -1,0 +1,46 @@
+// What a caller supplies, and the reasons that it may be refused.
+
+// A past score and its true result. Outcomes are numbered from 0, in any way that the caller likes.
+pub data Example { score: F64, outcome: Int }
+
+// Taking this action on an example costs costs[example.outcome], and a gain is a negative cost. Its
+// band has to hold at least min_size examples.
+pub data Action { name: Text, costs: List<Int>, min_size: Size = 0 }
+
+pub type Problem =
+  | no_actions
+  | no_examples
+  | uneven_costs(Int)      // The action at this position has more or fewer costs than the first.
+  | score_not_finite(Int)  // This case and the next hold the position of an example.
+  | unknown_outcome(Int)
+
+Problem is Shown {
+  fn text(self) -> Text {
+    match self {
+      :no_actions => "there are no actions to choose from"
+      :no_examples => "there are no examples to fit"
+      :uneven_costs(at) => "action {at} doesn't have the same number of costs as action 0"
+      :score_not_finite(at) => "example {at} has a score that isn't finite"
+      :unknown_outcome(at) => "example {at} has an outcome that no cost is given for"
+    }
+  }
+}
+
+// Checks the input, and returns the examples from the lowest score to the highest.
+pub fn rank(examples: [Example], actions: [Action]) -> List<Example> fails Problem {
+  first = actions.first() else fail :no_actions
+  if examples.is_empty() { fail :no_examples }
+
+  // A cost that was left out would move the later ones to the wrong outcomes.
+  outcomes = first.costs.size
+  if actions.find_where(action => action.costs.size != outcomes) is some(at) {
+    fail :uneven_costs(at)
+  }
+
+  for at, example in examples {
+    if not example.score.is_finite() { fail :score_not_finite(at) }
+    if not (0 <= example.outcome < outcomes) { fail :unknown_outcome(at) }
+  }
+
+  examples.sorted_by(example => example.score)
+}

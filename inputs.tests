@@ -1,0 +1,31 @@
+import ./helpers { bad, examples_of, good, triage }
+
+test "examples are ranked by score" {
+  ranked = rank(examples_of([(0.9, bad), (-2.0, good), (0.4, bad)]), triage())
+  expect ranked == examples_of([(-2.0, good), (0.4, bad), (0.9, bad)])
+}
+
+test "there has to be something to fit" {
+  expect rank([], triage()) fails :no_examples
+  expect rank(examples_of([(0.5, good)]), []) fails :no_actions
+}
+
+test "a bad example is named by its position in the caller's list" {
+  score = each(F64.nan(), F64.infinity(), -F64.infinity())
+  expect rank(examples_of([(0.5, good), (score, bad)]), triage()) fails :score_not_finite(1)
+  expect rank(examples_of([(0.5, good), (0.1, each(-1, 2))]), triage()) fails :unknown_outcome(1)
+}
+
+test "every action needs a cost for every outcome" {
+  var actions = triage()
+  actions[2].costs = [7]
+  expect rank(examples_of([(0.5, good)]), actions) fails :uneven_costs(2)
+}
+
+test "a problem says what's wrong, and where" {
+  expect "{Problem.no_actions}" == "there are no actions to choose from"
+  expect "{Problem.no_examples}" == "there are no examples to fit"
+  expect "{Problem.uneven_costs(2)}" == "action 2 doesn't have the same number of costs as action 0"
+  expect "{Problem.score_not_finite(4)}" == "example 4 has a score that isn't finite"
+  expect "{Problem.unknown_outcome(4)}" == "example 4 has an outcome that no cost is given for"
+}
