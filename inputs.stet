@@ -13,6 +13,11 @@ pub type Problem =
   | uneven_costs(Int)      // The action at this position has more or fewer costs than the first.
   | score_not_finite(Int)  // This case and the next hold the position of an example.
   | unknown_outcome(Int)
+  | band_too_small(Shortfall)
+
+// The first action whose minimum size can't be met. Even if the actions before it take as few
+// examples as they can, only `available` are left.
+pub data Shortfall { action: Text, min_size: Int, available: Int }
 
 Problem is Shown {
   fn text(self) -> Text {
@@ -22,6 +27,8 @@ Problem is Shown {
       :uneven_costs(at) => "action {at} doesn't have the same number of costs as action 0"
       :score_not_finite(at) => "example {at} has a score that isn't finite"
       :unknown_outcome(at) => "example {at} has an outcome that no cost is given for"
+      :band_too_small(Shortfall { action, min_size, available }) =>
+        "{action} needs a band of at least {min_size}, but can get at most {available}"
     }
   }
 }

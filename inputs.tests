@@ -28,4 +28,7 @@ test "a problem says what's wrong, and where" {
   expect "{Problem.uneven_costs(2)}" == "action 2 doesn't have the same number of costs as action 0"
   expect "{Problem.score_not_finite(4)}" == "example 4 has a score that isn't finite"
   expect "{Problem.unknown_outcome(4)}" == "example 4 has an outcome that no cost is given for"
+
+  problem = Problem.band_too_small(Shortfall { action: "review", min_size: 5, available: 3 })
+  expect "{problem}" == "review needs a band of at least 5, but can get at most 3"
 }

@@ -1,0 +1,33 @@
+// Where bands may begin and end. An edge is a position in the ranked examples, and band i holds
+// ranked[edges[i]..edges[i + 1]].
+
+import ./inputs { Action, Example, Problem, Shortfall }
+
+// An edge never falls between two equal scores.
+pub fn is_edge(ranked: [Example], at: Int) -> Bool {
+  at == 0 or at == ranked.size or ranked[at - 1].score < ranked[at].score
+}
+
+// Returns the edges that result if each action in turn takes as few examples as it can. No edges
+// that meet the size limits are lower, so if the examples run out, the limits can't be met.
+pub fn lowest_edges(ranked: [Example], actions: [Action]) -> List<Int> fails Problem {
+  var edges: List<Int> = [0]
+  for band, action in actions {
+    available = ranked.size - edges[band]
+    if available < action.min_size {
+      fail :band_too_small(Shortfall { action: action.name, min_size: action.min_size, available })
+    }
+
+    edges.push(edge_at_or_above(ranked, edges[band] + action.min_size))
+  }
+
+  edges
+}
+
+pub fn edge_at_or_above(ranked: [Example], from: Int) -> Int {
+  for at in from..ranked.size {
+    if is_edge(ranked, at) { return at }
+  }
+
+  ranked.size
+}

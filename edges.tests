@@ -1,0 +1,23 @@
+import ./helpers { examples_of, good, triage }
+
+fn scored(scores: [F64]) -> List<Example> { examples_of(scores.map(score => (score, good))) }
+
+test "each action takes its minimum, and any examples that tie with those" {
+  expect lowest_edges(scored([1.0, 2.0, 3.0, 4.0]), triage(1, 0, 3)) == [0, 1, 1, 4]
+  expect lowest_edges(scored([1.0, 1.0, 2.0, 3.0]), triage(1, 1, 0)) == [0, 2, 3, 3]
+  expect lowest_edges(scored([-0.0, 0.0, 1.0]), triage(1, 0, 0)) == [0, 2, 2, 2]
+}
+
+test "limits that ask for more examples than there are can't be met" {
+  expect lowest_edges(scored([1.0, 2.0, 3.0]), triage(1, 3, 0)) fails :band_too_small(Shortfall {
+    action: "review",
+    min_size: 3,
+    available: 2,
+  })
+}
+
+test "limits that would split a tie can't be met" {
+  expect lowest_edges(scored([1.0, 2.0, 2.0, 3.0]), triage(1, 1, 2)) fails :band_too_small(
+    Shortfall { action: "reject", min_size: 2, available: 1 }
+  )
+}
