@@ -2,6 +2,7 @@
 // ranked[edges[i]..edges[i + 1]].
 
 import ./inputs { Action, Example, Problem, Shortfall }
+import ./rounding { roundest_between }
 
 // An edge never falls between two equal scores.
 pub fn is_edge(ranked: [Example], at: Int) -> Bool {
@@ -30,4 +31,12 @@ pub fn edge_at_or_above(ranked: [Example], from: Int) -> Int {
   }
 
   ranked.size
+}
+
+// Returns a cut that parts the examples at an edge. If they're all on one side, the cut is
+// infinite, so that no new score gets an action that none of the examples got.
+pub fn cut_at(ranked: [Example], edge: Int) -> F64 {
+  if edge == 0 { return -F64.infinity() }
+  if edge == ranked.size { return F64.infinity() }
+  roundest_between(ranked[edge - 1].score, ranked[edge].score)
 }

@@ -1,0 +1,47 @@
+import ./helpers { bad, examples_of, good, triage }
+
+fn payments() -> List<Example> {
+  examples_of([(0.93, bad), (0.04, good), (0.58, good), (0.36, bad), (0.27, good), (0.64, bad)])
+}
+
+test "a fit has round cuts, and each band's counts and cost" {
+  fitted = fit(payments(), triage())
+  expect fitted.table.cuts == [0.3, 0.6]
+  expect fitted.table.action_for(0.45) == "review"
+  expect fitted.cost == 4
+  expect fitted.bands == [
+    Band { action: "accept", size: 2, outcome_counts: [2, 0], cost: 0 },
+    Band { action: "review", size: 2, outcome_counts: [1, 1], cost: 4 },
+    Band { action: "reject", size: 2, outcome_counts: [0, 2], cost: 0 },
+  ]
+}
+
+test "no new score gets an action that no example got" {
+  expect fit(examples_of([(0.2, good), (0.8, bad)]), triage()).table.cuts == [0.5, 0.5]
+
+  all_reviewed = fit(examples_of([(0.5, good), (0.5, bad)]), triage())
+  expect all_reviewed.table.cuts == [-F64.infinity(), F64.infinity()]
+}
+
+test "a quality score takes its actions in the other order" {
+  parts = examples_of([(31.0, bad), (47.0, good), (58.0, bad), (66.0, good)])
+  fitted = fit(parts, triage().reversed())
+  expect fitted.table.cuts == [40.0, 60.0] and fitted.table.action_for(90.0) == "accept"
+}
+
+test "limits that can't be met aren't relaxed" {
+  expect fit(payments(), triage(2, 2, 2)) succeeds
+  expect fit(payments(), triage(2, 2, 3)) fails :band_too_small(Shortfall { available: 2, .. })
+}
+
+test "the largest scores and costs are handled exactly" {
+  (most, least) = (Int.max_value(), Int.min_value())
+  actions = [
+    Action { name: "low", costs: [least, most] },
+    Action { name: "high", costs: [most, least] },
+  ]
+
+  extremes = examples_of([(-F64.max_value(), good), (F64.max_value(), bad), (F64.max_value(), bad)])
+  fitted = fit(extremes, actions)
+  expect fitted.table.cuts == [0.0] and fitted.cost == i128(least) * 3
+}
