@@ -33,6 +33,14 @@ pub fn edge_at_or_above(ranked: [Example], from: Int) -> Int {
   ranked.size
 }
 
+pub fn edge_at_or_below(ranked: [Example], from: Int) -> Int {
+  for at in reverse 1..from + 1 {
+    if is_edge(ranked, at) { return at }
+  }
+
+  0
+}
+
 // Returns a cut that parts the examples at an edge. If they're all on one side, the cut is
 // infinite, so that no new score gets an action that none of the examples got.
 pub fn cut_at(ranked: [Example], edge: Int) -> F64 {

@@ -7,6 +7,10 @@ pub data Example { score: F64, outcome: Int }
 // band has to hold at least min_size examples.
 pub data Action { name: Text, costs: List<Int>, min_size: Size = 0 }
 
+internal fn Action.cost_on(self, examples: [Example]) -> i128 {
+  examples.sum(example => i128(@costs[example.outcome]))
+}
+
 pub type Problem =
   | no_actions
   | no_examples

@@ -6,17 +6,21 @@ import ./edges { cut_at }
 import ./inputs { rank }
 import ./lookup
 import ./search { cheapest_edges }
+import ./shifts { shifts_of }
 
 pub type Action = inputs.Action
 pub type Example = inputs.Example
 pub type Problem = inputs.Problem
+pub type Shift = shifts.Shift
+pub type Shifts = shifts.Shifts
 pub type Shortfall = inputs.Shortfall
 pub type Table = lookup.Table
 
 pub data Fit {
   table: Table,
-  cost: i128,         // The total over all the examples.
-  bands: List<Band>,  // One for each action.
+  cost: i128,            // The total over all the examples.
+  bands: List<Band>,     // One for each action.
+  shifts: List<Shifts>,  // One for each cut.
 }
 
 // The examples that one action gets. Of those, outcome_counts[n] have outcome n.
@@ -34,15 +38,12 @@ pub fn fit(examples: [Example], actions: [Action]) -> Fit fails Problem {
     table: Table.of(actions.map(action => action.name), cuts) else panic("the edges are in order"),
     cost: bands.sum(band => band.cost),
     bands,
+    shifts: List.filled_by(actions.size - 1, at => shifts_of(ranked, actions, edges, at)),
   }
 }
 
 fn tally(members: [Example], action: Action) -> Band {
-  var outcome_counts = List.filled(action.costs.size, 0), cost = i128(0)
-  for example in members {
-    outcome_counts[example.outcome] += 1
-    cost += action.costs[example.outcome]
-  }
-
-  Band { action: action.name, size: members.size, outcome_counts, cost }
+  var outcome_counts = List.filled(action.costs.size, 0)
+  for example in members { outcome_counts[example.outcome] += 1 }
+  Band { action: action.name, size: members.size, outcome_counts, cost: action.cost_on(members) }
 }

@@ -1,7 +1,7 @@
 // Compares the package with a model that tries every set of cuts, and shares none of its code.
 
 import random
-import thresholds { Action, Band, Example, fit }
+import thresholds { Action, Band, Example, Shift, fit }
 
 // Scores are the whole numbers below this. With so few, they often tie.
 const score_count = 7
@@ -92,5 +92,37 @@ test "the order of the examples makes no difference" (seed: u64) {
   for case in random_cases(seed) {
     fitted = fit(case.examples, case.actions) catch :band_too_small(_) { continue }
     expect fit(case.examples.reversed(), case.actions) == fitted
+  }
+}
+
+// Makes the shift, and runs the examples through the new cuts. Only those that have the nearest
+// score on that side should move.
+fn Case.check_shift(self, cuts: [F64], at: Int, reported: Shift?, nearest: F64?) {
+  expect (reported is none) == (nearest is none)
+  shift = reported else return
+
+  var shifted = copy cuts
+  shifted[at] = shift.to
+  for lower in 0..at { shifted[lower] = min(cuts[lower], shift.to) }
+  for higher in at + 1..cuts.size { shifted[higher] = max(cuts[higher], shift.to) }
+
+  moved = @examples.filter(example => band_of(shifted, example) != band_of(cuts, example))
+  expect moved == @examples.filter(example => example.score == nearest)
+  expect shift.moved == moved.size
+  expect shift.extra_cost == @cost(shifted) - @cost(cuts)
+  expect shift.is_permitted == @permits(shifted)
+  expect shift.extra_cost >= 0 or not shift.is_permitted
+}
+
+test "each shift does what it says" (seed: u64) {
+  for case in random_cases(seed) {
+    fitted = fit(case.examples, case.actions) catch :band_too_small(_) { continue }
+    cuts = fitted.table.cuts
+    scores = case.examples.map(example => example.score)
+    expect fitted.shifts.size == cuts.size
+    for at, shifts in fitted.shifts {
+      case.check_shift(cuts, at, shifts.down, scores.filter(score => score < cuts[at]).max())
+      case.check_shift(cuts, at, shifts.up, scores.filter(score => score >= cuts[at]).min())
+    }
   }
 }
