@@ -6,14 +6,28 @@ import ./rounding { roundest_between }
 
 // An edge never falls between two equal scores.
 pub fn is_edge(ranked: [Example], at: Int) -> Bool {
-  at == 0 or at == ranked.size or ranked[at - 1].score < ranked[at].score
+  at == 0 or at == ranked.size or (0 < at < ranked.size and ranked[at - 1].score < ranked[at].score)
 }
 
 // Returns the edges that result if each action in turn takes as few examples as it can. No edges
 // that meet the size limits are lower, so if the examples run out, the limits can't be met.
 pub fn lowest_edges(ranked: [Example], actions: [Action]) -> List<Int> fails Problem {
+  claim if succeeds { meets_limits(ranked, actions, result) } else { fails :band_too_small(_) }
+  claim every other: List<Int> {
+    if meets_limits(ranked, actions, other) {
+      succeeds and every at in 0..result.size { result[at] <= other[at] }
+    }
+  }
+
   var edges: List<Int> = [0]
   for band, action in actions {
+    invariant meets_limits(ranked, actions[..band], edges)
+    invariant every other: List<Int> {
+      if meets_limits(ranked, actions, other) {
+        every at in 0..band + 1 { edges[at] <= other[at] }
+      }
+    }
+
     available = ranked.size - edges[band]
     if available < action.min_size {
       fail :band_too_small(Shortfall { action: action.name, min_size: action.min_size, available })
@@ -26,6 +40,10 @@ pub fn lowest_edges(ranked: [Example], actions: [Action]) -> List<Int> fails Pro
 }
 
 pub fn edge_at_or_above(ranked: [Example], from: Int) -> Int {
+  require 0 <= from <= ranked.size
+  claim from <= result <= ranked.size and is_edge(ranked, result)
+  claim every at in from..result { not is_edge(ranked, at) }
+
   for at in from..ranked.size {
     if is_edge(ranked, at) { return at }
   }
@@ -47,4 +65,12 @@ pub fn cut_at(ranked: [Example], edge: Int) -> F64 {
   if edge == 0 { return -F64.infinity() }
   if edge == ranked.size { return F64.infinity() }
   roundest_between(ranked[edge - 1].score, ranked[edge].score)
+}
+
+// Each action has a band of at least its minimum size, though examples may be left over at the end.
+pub spec fn meets_limits(ranked: [Example], actions: [Action], edges: [Int]) -> Bool {
+  edges.size == actions.size + 1
+    and edges[0] == 0
+    and (every edge in edges { 0 <= edge <= ranked.size and is_edge(ranked, edge) })
+    and every band in 0..actions.size { edges[band] + actions[band].min_size <= edges[band + 1] }
 }

@@ -39,6 +39,11 @@ Problem is Shown {
 
 // Checks the input, and returns the examples from the lowest score to the highest.
 pub fn rank(examples: [Example], actions: [Action]) -> List<Example> fails Problem {
+  claim succeeds == is_valid(examples, actions)
+  claim never (fails :band_too_small(_))
+  claim if succeeds { is_permutation(result, examples) and is_ranked(result) }
+  claim if succeeds { is_valid(result, actions) }
+
   first = actions.first() else fail :no_actions
   if examples.is_empty() { fail :no_examples }
 
@@ -54,4 +59,19 @@ pub fn rank(examples: [Example], actions: [Action]) -> List<Example> fails Probl
   }
 
   examples.sorted_by(example => example.score)
+}
+
+pub spec fn is_valid(examples: [Example], actions: [Action]) -> Bool {
+  actions.size > 0
+    and examples.size > 0
+    and (every action in actions { action.costs.size == actions[0].costs.size })
+    and every example in examples {
+      example.score.is_finite() and 0 <= example.outcome < actions[0].costs.size
+    }
+}
+
+pub spec fn is_ranked(examples: [Example]) -> Bool {
+  every j in 0..examples.size {
+    examples[j].score.is_finite() and every i in 0..j { examples[i].score <= examples[j].score }
+  }
 }
