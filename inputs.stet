@@ -75,3 +75,8 @@ pub spec fn is_ranked(examples: [Example]) -> Bool {
     examples[j].score.is_finite() and every i in 0..j { examples[i].score <= examples[j].score }
   }
 }
+
+// Valid input has a cost for every outcome. The 0 only gives this a value for all other input.
+pub spec fn price(action: Action, example: Example) -> Int {
+  action.costs.get(example.outcome) else 0
+}

@@ -1,0 +1,83 @@
+// Why the edges that are traced back meet the limits, and cost what the last stage says.
+
+part of search
+
+// What the earlier bands cost up to a start, plus what the action costs from there to an end.
+spec fn cost_through(
+  ranked: [Example],
+  action: Action,
+  earlier: [i128],
+  start: Int,
+  end: Int,
+) -> Int {
+  require 0 <= start < earlier.size
+
+  earlier[start] + cost_before(ranked, action, end) - cost_before(ranked, action, start)
+}
+
+// Each end from lowest_end on has a start that makes a permitted band.
+spec fn are_starts(ranked: [Example], action: Action, starts: [Int], lowest_start: Int) -> Bool {
+  starts.size == ranked.size + 1 and every end, start in starts {
+    if lowest_start + action.min_size <= end {
+      0 <= lowest_start <= start <= end - action.min_size and is_edge(ranked, start)
+    }
+  }
+}
+
+// The cost of the bands that are found by following the starts back from an end.
+spec fn traced_cost(ranked: [Example], actions: [Action], starts: [List<Int>], end: Int) -> Int {
+  action = actions.get(starts.size) else return 0
+  latest = starts.last() else return cost_before(ranked, action, end)
+  start = latest.get(end) else return 0
+  traced_cost(ranked, actions, starts[..starts.size - 1], start)
+    + cost_before(ranked, action, end)
+    - cost_before(ranked, action, start)
+}
+
+spec fn is_trace(starts: [List<Int>], edges: [Int]) -> Bool {
+  edges.size == starts.size + 2
+    and edges[0] == 0
+    and every at in 0..starts.size { starts[at].get(edges[at + 2]) == edges[at + 1] }
+}
+
+proof fn trace_has_its_cost(
+  ranked: [Example],
+  actions: [Action],
+  starts: [List<Int>],
+  edges: [Int],
+  count: Int,
+) {
+  require is_trace(starts, edges), actions.size == starts.size + 1, 0 <= count <= starts.size
+  claim cost_of_bands(ranked, actions, edges, count + 1)
+    == traced_cost(ranked, actions, starts[..count], edges[count + 1])
+
+  if count > 0 {
+    trace_has_its_cost(ranked, actions, starts, edges, count - 1)
+    prove identical(starts[..count][..count - 1], starts[..count - 1])
+  }
+}
+
+proof fn trace_stays_above(
+  ranked: [Example],
+  actions: [Action],
+  starts: [List<Int>],
+  lowest: [Int],
+  edges: [Int],
+  band: Int,
+) {
+  require is_trace(starts, edges), actions.size == starts.size + 1, 1 <= band <= actions.size
+  require meets_limits(ranked, actions, lowest), edges[actions.size] == ranked.size
+  require every at in 0..starts.size {
+    are_starts(ranked, actions[at + 1], starts[at], lowest[at + 1])
+  }
+
+  decreases actions.size - band
+  claim lowest[band] <= edges[band] <= ranked.size and is_edge(ranked, edges[band])
+  claim if band < actions.size { edges[band] + actions[band].min_size <= edges[band + 1] }
+
+  if band < actions.size {
+    trace_stays_above(ranked, actions, starts, lowest, edges, band + 1)
+    prove are_starts(ranked, actions[band], starts[band - 1], lowest[band])
+    prove starts[band - 1][edges[band + 1]] == edges[band]
+  }
+}
