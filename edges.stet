@@ -1,7 +1,7 @@
 // Where bands may begin and end. An edge is a position in the ranked examples, and band i holds
 // ranked[edges[i]..edges[i + 1]].
 
-import ./inputs { Action, Example, Problem, Shortfall }
+import ./inputs { Action, Example, Problem, Shortfall, is_ranked }
 import ./rounding { roundest_between }
 
 // An edge never falls between two equal scores.
@@ -13,18 +13,18 @@ pub fn is_edge(ranked: [Example], at: Int) -> Bool {
 // that meet the size limits are lower, so if the examples run out, the limits can't be met.
 pub fn lowest_edges(ranked: [Example], actions: [Action]) -> List<Int> fails Problem {
   claim if succeeds { meets_limits(ranked, actions, result) } else { fails :band_too_small(_) }
-  claim every other: List<Int> {
-    if meets_limits(ranked, actions, other) {
-      succeeds and every at in 0..result.size { result[at] <= other[at] }
+  claim every rival: Rival {
+    if meets_limits(ranked, actions, rival.edges) {
+      succeeds and every at in 0..result.size { result[at] <= rival.edges[at] }
     }
   }
 
   var edges: List<Int> = [0]
   for band, action in actions {
     invariant meets_limits(ranked, actions[..band], edges)
-    invariant every other: List<Int> {
-      if meets_limits(ranked, actions, other) {
-        every at in 0..band + 1 { edges[at] <= other[at] }
+    invariant every rival: Rival {
+      if meets_limits(ranked, actions, rival.edges) {
+        every at in 0..band + 1 { edges[at] <= rival.edges[at] }
       }
     }
 
@@ -62,6 +62,8 @@ pub fn edge_at_or_below(ranked: [Example], from: Int) -> Int {
 // Returns a cut that parts the examples at an edge. If they're all on one side, the cut is
 // infinite, so that no new score gets an action that none of the examples got.
 pub fn cut_at(ranked: [Example], edge: Int) -> F64 {
+  claim if is_ranked(ranked) { parts_at(ranked, result, edge) }
+
   if edge == 0 { return -F64.infinity() }
   if edge == ranked.size { return F64.infinity() }
   roundest_between(ranked[edge - 1].score, ranked[edge].score)
@@ -74,3 +76,11 @@ pub spec fn meets_limits(ranked: [Example], actions: [Action], edges: [Int]) -> 
     and (every edge in edges { 0 <= edge <= ranked.size and is_edge(ranked, edge) })
     and every band in 0..actions.size { edges[band] + actions[band].min_size <= edges[band + 1] }
 }
+
+// The examples before the edge are below the cut, and the rest aren't.
+pub spec fn parts_at(ranked: [Example], cut: F64, edge: Int) -> Bool {
+  not cut.is_nan() and every at, example in ranked { (example.score < cut) == (at < edge) }
+}
+
+// Any other choice of edges. Unlike a List in code, it has no limit on its size.
+pub spec data Rival { edges: List<Int> }

@@ -8,6 +8,8 @@ pub data Example { score: F64, outcome: Int }
 pub data Action { name: Text, costs: List<Int>, min_size: Size = 0 }
 
 internal fn Action.cost_on(self, examples: [Example]) -> i128 {
+  claim result == examples.sum(example => price(self, example))
+
   examples.sum(example => i128(@costs[example.outcome]))
 }
 

@@ -1,6 +1,6 @@
 // Finds the cheapest edges by dynamic programming, in one pass over the examples for each action.
 
-import ./edges { is_edge, lowest_edges, meets_limits }
+import ./edges { Rival, is_edge, lowest_edges, meets_limits }
 import ./inputs { Action, Example, Problem, price }
 
 part proofs/search
@@ -14,11 +14,11 @@ type Stage { costs: List<i128>, starts: List<Int> }
 pub fn cheapest_edges(ranked: [Example], actions: [Action]) -> List<Int> fails Problem {
   require not actions.is_empty()
   claim if succeeds { is_split(ranked, actions, result) } else { fails :band_too_small(_) }
-  claim every other: List<Int> {
-    if is_split(ranked, actions, other) {
+  claim every rival: Rival {
+    if is_split(ranked, actions, rival.edges) {
       succeeds
         and cost_of_bands(ranked, actions, result, actions.size)
-          <= cost_of_bands(ranked, actions, other, actions.size)
+          <= cost_of_bands(ranked, actions, rival.edges, actions.size)
     }
   }
 
@@ -35,9 +35,9 @@ pub fn cheapest_edges(ranked: [Example], actions: [Action]) -> List<Int> fails P
       costs[end] == traced_cost(ranked, actions, starts, end)
     }
 
-    invariant every other: List<Int> {
-      if is_split(ranked, actions, other) {
-        costs[other[band]] <= cost_of_bands(ranked, actions, other, band)
+    invariant every rival: Rival {
+      if is_split(ranked, actions, rival.edges) {
+        costs[rival.edges[band]] <= cost_of_bands(ranked, actions, rival.edges, band)
       }
     }
 

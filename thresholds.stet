@@ -3,8 +3,10 @@
 pub module
 
 import ./edges { cut_at }
-import ./inputs { rank }
-import ./lookup
+import ./inputs { is_ranked, is_valid, rank }
+import ./lookup { are_in_order }
+import ./proofs/cuts { agree, band_agrees, is_searched, permitted_cuts_are_searched, totals_agree }
+import ./rules { are_permitted, band_cost, band_size, total_cost }
 import ./search { cheapest_edges }
 import ./shifts { shifts_of }
 
@@ -29,10 +31,55 @@ pub data Band { action: Text, size: Int, outcome_counts: List<Int>, cost: i128 }
 // Finds the cheapest table that gives each action at least its minimum number of examples. List the
 // actions from the lowest scores to the highest. The examples may be in any order.
 pub fn fit(examples: [Example], actions: [Action]) -> Fit fails Problem {
+  // The table has the declared actions in their order, and no band is too small.
+  claim if succeeds { result.table.actions == actions.map(action => action.name) }
+  claim if succeeds { are_permitted(examples, actions, result.table.cuts) }
+
+  // No other permitted cuts cost less.
+  claim every other: List<F64> {
+    if succeeds and are_permitted(examples, actions, other) {
+      result.cost <= total_cost(examples, actions, other)
+    }
+  }
+
+  // The sizes and costs are those that the table gives on the examples.
+  claim if succeeds {
+    result.cost == total_cost(examples, actions, result.table.cuts)
+  }
+
+  claim if succeeds {
+    result.bands.size == actions.size and every at, band in result.bands {
+      band.size == band_size(examples, result.table.cuts, at)
+        and band.cost == band_cost(examples, actions[at], result.table.cuts, at)
+    }
+  }
+
+  // Valid input is only refused for its size limits, and only if no cuts meet them.
+  claim is_valid(examples, actions) == (succeeds or fails :band_too_small(_))
+  claim every other: List<F64> {
+    if fails :band_too_small(_) { not are_permitted(examples, actions, other) }
+  }
+
   ranked = rank(examples, actions)
+  prove every other: List<F64> {
+    if are_permitted(examples, actions, other) {
+      is_searched(ranked, actions, total_cost(examples, actions, other))
+    }
+  } by {
+    permitted_cuts_are_searched(examples, ranked, actions, other)
+  }
+
   edges = cheapest_edges(ranked, actions)
-  cuts = List.filled_by(actions.size - 1, at => cut_at(ranked, edges[at + 1]))
+  cuts = cuts_at(ranked, edges)
   bands = List.filled_by(actions.size, at => tally(ranked[edges[at]..edges[at + 1]], actions[at]))
+
+  proof totals_agree(examples, ranked, actions, cuts, edges)
+  prove every at, band in bands {
+    band.size == band_size(examples, cuts, at)
+      and band.cost == band_cost(examples, actions[at], cuts, at)
+  } by {
+    band_agrees(examples, ranked, actions[at], cuts, edges, at)
+  }
 
   Fit {
     table: Table.of(actions.map(action => action.name), cuts) else panic("the edges are in order"),
@@ -40,6 +87,17 @@ pub fn fit(examples: [Example], actions: [Action]) -> Fit fails Problem {
     bands,
     shifts: List.filled_by(actions.size - 1, at => shifts_of(ranked, actions, edges, at)),
   }
+}
+
+fn cuts_at(ranked: [Example], edges: [Int]) -> List<F64> {
+  proved require is_ranked(ranked),
+    edges.size >= 2,
+    edges[0] == 0,
+    edges[edges.size - 1] == ranked.size
+  proved require every at in 0..edges.size - 1 { 0 <= edges[at] <= edges[at + 1] <= ranked.size }
+  claim agree(ranked, result, edges) and are_in_order(result)
+
+  List.filled_by(edges.size - 2, at => cut_at(ranked, edges[at + 1]))
 }
 
 fn tally(members: [Example], action: Action) -> Band {

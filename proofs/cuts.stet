@@ -1,0 +1,154 @@
+// Why the cheapest edges give the cheapest cuts. Any cuts that are in order part the ranked
+// examples at some edges, and the two then have the same band sizes and costs.
+
+import ../edges { Rival, is_edge, parts_at }
+import ../inputs { Action, Example, is_ranked, price }
+import ../lookup { are_in_order, is_in_band }
+import ../rules { are_permitted, band_cost, band_size, total_cost }
+import ../search { cost_before, cost_of_bands, is_split }
+
+pub spec fn agree(ranked: [Example], cuts: [F64], edges: [Int]) -> Bool {
+  edges.size == cuts.size + 2
+    and edges[0] == 0
+    and edges[cuts.size + 1] == ranked.size
+    and (every at in 0..cuts.size + 1 { 0 <= edges[at] <= edges[at + 1] <= ranked.size })
+    and every at, cut in cuts { parts_at(ranked, cut, edges[at + 1]) }
+}
+
+spec fn edge_of(ranked: [Example], cut: F64) -> Int {
+  claim 0 <= result <= ranked.size
+  claim if is_ranked(ranked) and not cut.is_nan() { parts_at(ranked, cut, result) }
+
+  ranked.find_where(example => cut <= example.score) else ranked.size
+}
+
+spec fn edges_of(ranked: [Example], cuts: [F64]) -> [Int] {
+  claim result.size == cuts.size + 2 and result[0] == 0 and result[cuts.size + 1] == ranked.size
+  claim every at in 1..cuts.size + 1 { result[at] == edge_of(ranked, cuts[at - 1]) }
+
+  [0] + cuts.map(cut => edge_of(ranked, cut)) + [ranked.size]
+}
+
+proof fn edges_rise_with_cuts(ranked: [Example], low: F64, high: F64) {
+  require is_ranked(ranked), low <= high
+  claim edge_of(ranked, low) <= edge_of(ranked, high)
+}
+
+proof fn cuts_have_edges(ranked: [Example], cuts: [F64]) {
+  require is_ranked(ranked), are_in_order(cuts)
+  claim agree(ranked, cuts, edges_of(ranked, cuts))
+
+  edges = edges_of(ranked, cuts)
+  prove every at in 1..cuts.size { edges[at] <= edges[at + 1] } by {
+    edges_rise_with_cuts(ranked, cuts[at - 1], cuts[at])
+  }
+}
+
+proof fn slice_adds_up(
+  ranked: [Example],
+  action: Action,
+  cuts: [F64],
+  band: Int,
+  start: Int,
+  end: Int,
+) {
+  require 0 <= start <= end <= ranked.size
+  require every at, example in ranked {
+    is_in_band(example.score, cuts, band) == (start <= at < end)
+  }
+
+  claim band_size(ranked, cuts, band) == end - start
+  claim band_cost(ranked, action, cuts, band)
+    == ranked[start..end].sum(example => price(action, example))
+  claim band_cost(ranked, action, cuts, band)
+    == cost_before(ranked, action, end) - cost_before(ranked, action, start)
+
+  prove band_size(ranked[..start], cuts, band) == 0
+  prove band_size(ranked[start..end], cuts, band) == end - start
+  prove band_size(ranked[end..], cuts, band) == 0
+  prove band_cost(ranked[..start], action, cuts, band) == 0
+  prove band_cost(ranked[start..end], action, cuts, band)
+    == ranked[start..end].sum(example => price(action, example))
+  prove band_cost(ranked[end..], action, cuts, band) == 0
+}
+
+pub proof fn band_agrees(
+  examples: [Example],
+  ranked: [Example],
+  action: Action,
+  cuts: [F64],
+  edges: [Int],
+  band: Int,
+) {
+  require is_permutation(ranked, examples), is_ranked(ranked), agree(ranked, cuts, edges)
+  require 0 <= band <= cuts.size
+  claim band_size(examples, cuts, band) == edges[band + 1] - edges[band]
+  claim band_cost(examples, action, cuts, band)
+    == ranked[edges[band]..edges[band + 1]].sum(example => price(action, example))
+  claim band_cost(examples, action, cuts, band)
+    == cost_before(ranked, action, edges[band + 1]) - cost_before(ranked, action, edges[band])
+
+  slice_adds_up(ranked, action, cuts, band, edges[band], edges[band + 1])
+}
+
+pub proof fn totals_agree(
+  examples: [Example],
+  ranked: [Example],
+  actions: [Action],
+  cuts: [F64],
+  edges: [Int],
+) {
+  require is_permutation(ranked, examples), is_ranked(ranked), agree(ranked, cuts, edges)
+  require actions.size == cuts.size + 1
+  claim total_cost(examples, actions, cuts) == cost_of_bands(ranked, actions, edges, actions.size)
+
+  prove every band, action in actions {
+    band_cost(examples, action, cuts, band)
+      == cost_before(ranked, action, edges[band + 1]) - cost_before(ranked, action, edges[band])
+  } by {
+    band_agrees(examples, ranked, action, cuts, edges, band)
+  }
+
+  prove every count in 0..actions.size + 1 {
+    range_list(0, count).sum(band => band_cost(examples, actions[band], cuts, band))
+      == cost_of_bands(ranked, actions, edges, count)
+  }
+}
+
+// Some edges that the search considers have this cost.
+pub spec fn is_searched(ranked: [Example], actions: [Action], cost: Int) -> Bool {
+  any rival: Rival {
+    is_split(ranked, actions, rival.edges)
+      and cost == cost_of_bands(ranked, actions, rival.edges, actions.size)
+  }
+}
+
+proof fn rival_is_searched(ranked: [Example], actions: [Action], rival: Rival) {
+  require is_split(ranked, actions, rival.edges)
+  claim is_searched(ranked, actions, cost_of_bands(ranked, actions, rival.edges, actions.size))
+}
+
+pub proof fn permitted_cuts_are_searched(
+  examples: [Example],
+  ranked: [Example],
+  actions: [Action],
+  cuts: [F64],
+) {
+  require is_permutation(ranked, examples),
+    is_ranked(ranked),
+    are_permitted(examples, actions, cuts)
+  claim is_searched(ranked, actions, total_cost(examples, actions, cuts))
+
+  edges = edges_of(ranked, cuts)
+  cuts_have_edges(ranked, cuts)
+  totals_agree(examples, ranked, actions, cuts, edges)
+  prove every at in 1..cuts.size + 1 { is_edge(ranked, edges[at]) } by {
+    prove parts_at(ranked, cuts[at - 1], edges[at])
+  }
+
+  prove every band, action in actions { edges[band] + action.min_size <= edges[band + 1] } by {
+    band_agrees(examples, ranked, action, cuts, edges, band)
+  }
+
+  rival_is_searched(ranked, actions, Rival { edges })
+}
