@@ -21,7 +21,6 @@ pub fn lowest_edges(ranked: [Example], actions: [Action]) -> List<Int> fails Pro
 
   var edges: List<Int> = [0]
   for band, action in actions {
-    invariant meets_limits(ranked, actions[..band], edges)
     invariant every rival: Rival {
       if meets_limits(ranked, actions, rival.edges) {
         every at in 0..band + 1 { edges[at] <= rival.edges[at] }

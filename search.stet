@@ -27,6 +27,9 @@ pub fn cheapest_edges(ranked: [Example], actions: [Action]) -> List<Int> fails P
   var costs = running_costs(ranked, actions[0]), starts = List<List<Int>>()
   for band in 1..actions.size {
     invariant costs.size == ranked.size + 1 and starts.size == band - 1
+
+    // Every start that's recorded makes a permitted band, following them back gives these costs,
+    // and no other edges get to the same end for less.
     invariant every at in 0..starts.size {
       are_starts(ranked, actions[at + 1], starts[at], lowest[at + 1])
     }
@@ -84,7 +87,6 @@ fn add_band(ranked: [Example], action: Action, earlier: [i128], lowest_start: In
   // best start so far with the one start that has just come far enough behind it.
   var best = lowest_start
   for end in lowest_start + action.min_size..ranked.size + 1 {
-    invariant costs.size == earlier.size and starts.size == earlier.size
     invariant lowest_start <= best <= max(lowest_start, end - action.min_size - 1)
       and is_edge(ranked, best)
     invariant every other in lowest_start..end - action.min_size {

@@ -61,6 +61,8 @@ pub fn fit(examples: [Example], actions: [Action]) -> Fit fails Problem {
   }
 
   ranked = rank(examples, actions)
+
+  // Searching the edges leaves out no permitted cuts.
   prove every other: List<F64> {
     if are_permitted(examples, actions, other) {
       is_searched(ranked, actions, total_cost(examples, actions, other))

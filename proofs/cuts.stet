@@ -29,21 +29,6 @@ spec fn edges_of(ranked: [Example], cuts: [F64]) -> [Int] {
   [0] + cuts.map(cut => edge_of(ranked, cut)) + [ranked.size]
 }
 
-proof fn edges_rise_with_cuts(ranked: [Example], low: F64, high: F64) {
-  require is_ranked(ranked), low <= high
-  claim edge_of(ranked, low) <= edge_of(ranked, high)
-}
-
-proof fn cuts_have_edges(ranked: [Example], cuts: [F64]) {
-  require is_ranked(ranked), are_in_order(cuts)
-  claim agree(ranked, cuts, edges_of(ranked, cuts))
-
-  edges = edges_of(ranked, cuts)
-  prove every at in 1..cuts.size { edges[at] <= edges[at + 1] } by {
-    edges_rise_with_cuts(ranked, cuts[at - 1], cuts[at])
-  }
-}
-
 proof fn slice_adds_up(
   ranked: [Example],
   action: Action,
@@ -64,12 +49,10 @@ proof fn slice_adds_up(
     == cost_before(ranked, action, end) - cost_before(ranked, action, start)
 
   prove band_size(ranked[..start], cuts, band) == 0
-  prove band_size(ranked[start..end], cuts, band) == end - start
   prove band_size(ranked[end..], cuts, band) == 0
   prove band_cost(ranked[..start], action, cuts, band) == 0
   prove band_cost(ranked[start..end], action, cuts, band)
     == ranked[start..end].sum(example => price(action, example))
-  prove band_cost(ranked[end..], action, cuts, band) == 0
 }
 
 pub proof fn band_agrees(
@@ -108,11 +91,6 @@ pub proof fn totals_agree(
   } by {
     band_agrees(examples, ranked, action, cuts, edges, band)
   }
-
-  prove every count in 0..actions.size + 1 {
-    range_list(0, count).sum(band => band_cost(examples, actions[band], cuts, band))
-      == cost_of_bands(ranked, actions, edges, count)
-  }
 }
 
 // Some edges that the search considers have this cost.
@@ -121,11 +99,6 @@ pub spec fn is_searched(ranked: [Example], actions: [Action], cost: Int) -> Bool
     is_split(ranked, actions, rival.edges)
       and cost == cost_of_bands(ranked, actions, rival.edges, actions.size)
   }
-}
-
-proof fn rival_is_searched(ranked: [Example], actions: [Action], rival: Rival) {
-  require is_split(ranked, actions, rival.edges)
-  claim is_searched(ranked, actions, cost_of_bands(ranked, actions, rival.edges, actions.size))
 }
 
 pub proof fn permitted_cuts_are_searched(
@@ -140,15 +113,10 @@ pub proof fn permitted_cuts_are_searched(
   claim is_searched(ranked, actions, total_cost(examples, actions, cuts))
 
   edges = edges_of(ranked, cuts)
-  cuts_have_edges(ranked, cuts)
   totals_agree(examples, ranked, actions, cuts, edges)
-  prove every at in 1..cuts.size + 1 { is_edge(ranked, edges[at]) } by {
-    prove parts_at(ranked, cuts[at - 1], edges[at])
-  }
+  prove every at in 1..cuts.size + 1 { is_edge(ranked, edges[at]) }
 
   prove every band, action in actions { edges[band] + action.min_size <= edges[band + 1] } by {
     band_agrees(examples, ranked, action, cuts, edges, band)
   }
-
-  rival_is_searched(ranked, actions, Rival { edges })
 }

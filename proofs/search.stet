@@ -53,7 +53,6 @@ proof fn trace_has_its_cost(
 
   if count > 0 {
     trace_has_its_cost(ranked, actions, starts, edges, count - 1)
-    prove identical(starts[..count][..count - 1], starts[..count - 1])
   }
 }
 
@@ -77,7 +76,5 @@ proof fn trace_stays_above(
 
   if band < actions.size {
     trace_stays_above(ranked, actions, starts, lowest, edges, band + 1)
-    prove are_starts(ranked, actions[band], starts[band - 1], lowest[band])
-    prove starts[band - 1][edges[band + 1]] == edges[band]
   }
 }
