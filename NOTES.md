@@ -20,3 +20,13 @@
 5. Rounding a cut never moves one of my examples to another band.
 6. The counts and costs that I'm shown, for the table and for each shift, are the ones that I'd get
    by running my examples through those cuts.
+
+## Other rules
+- Of equally cheap tables, the one whose cuts are lowest among the examples is chosen. The order of
+  the examples makes no difference.
+- A cut is above the score below it, and may equal the score above it. It's 0 if that fits, or else
+  a multiple of the largest step among … 10, 5, 1, 0.5, 0.1 … that has one there. Of several, it's
+  the middle one, or the lower of the middle two.
+- A shift takes along any other cut that's in its way, as happens beside an empty band.
+- Having no examples is refused, since any table would then be a guess.
+- Two actions may have the same name, as in reject, accept, reject.

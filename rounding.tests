@@ -32,6 +32,18 @@ test "any two floats have a cut between them" (a: u64, b: u64) {
   expect min(x, y) < roundest_between(min(x, y), max(x, y)) <= max(x, y)
 }
 
+test "floats that are close together have a cut between them, at every magnitude" {
+  for exponent in -323..=308 {
+    for digit in [-3, -1, 1, 3] {
+      middle = F64.from_decimal(digit, exponent)
+      if not middle.is_finite() { continue }  // 3e308 is too large for an F64.
+      (low, high) = (middle.nextafter(-F64.infinity()), middle.nextafter(F64.infinity()))
+      expect roundest_between(low, high) == middle
+      expect roundest_between(middle, high) == high
+    }
+  }
+}
+
 test "it agrees with a search of every thousandth in the gap" (start: i16, width: u8) {
   (low, high) = (Int(start), Int(start) + 1 + Int(width))
   gap = List.filled_by(high - low, at => low + 1 + at)
