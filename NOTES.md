@@ -26,7 +26,7 @@
   the examples makes no difference.
 - A cut is above the score below it, and may equal the score above it. It's 0 if that fits, or else
   a multiple of the largest step among … 10, 5, 1, 0.5, 0.1 … that has one there. Of several, it's
-  the middle one, or the lower of the middle two.
+  the middle one, or the lower of the middle two. Scores count as the decimals that they print as.
 - A shift takes along any other cut that's in its way, as happens beside an empty band.
 - Having no examples is refused, since any table would then be a guess.
 - Two actions may have the same name, as in reject, accept, reject.

@@ -1,3 +1,5 @@
+import random
+
 test "the largest step that fits is chosen" {
   expect roundest_between(0.27, 0.34) == 0.3
   expect roundest_between(0.31, 0.39) == 0.35
@@ -53,5 +55,26 @@ test "it agrees with a search of every thousandth in the gap" (start: i16, width
     middle = multiples[(multiples.size - 1) / 2]
     expect roundest_between(F64(low) / 1000.0, F64(high) / 1000.0) == F64(middle) / 1000.0
     return
+  }
+}
+
+test "a gap ends at its scores as they're printed" {
+  // 0.9999999999999995 is a rounder way to write the higher score, but it's beyond the gap.
+  expect roundest_between(0.999999999999999, 0.9999999999999994) == 0.9999999999999992
+}
+
+fn digit_count(number: F64) -> Int {
+  (digits, _) = number.decimal_digits() else panic("the number is finite")
+  "{digits.abs()}".size
+}
+
+test "no float in a narrow gap prints with fewer digits than the cut" (seed: u64) {
+  var rng = random.new(seed)
+  for _ in 0..100 {
+    start = rng.below(Int(F64.max_value().bits()) - 20)
+    sign = if rng.below(2) == 0 { 1.0 } else { -1.0 }
+    floats = List.filled_by(2 + rng.below(18), at => sign * F64.from_bits(u64(start + at))).sorted()
+    cut = roundest_between(floats[0], floats[floats.size - 1])
+    expect floats[1..].all(other => digit_count(other) >= digit_count(cut))
   }
 }

@@ -3,16 +3,54 @@
 import random
 import thresholds { Action, Band, Example, Shift, fit }
 
-// Scores are the whole numbers below this. With so few, they often tie.
+// Each case draws its scores from this many. With so few, they often tie.
 const score_count = 7
 const outcome_count = 3
+const infinity = F64.infinity()
 
 data Case { examples: List<Example>, actions: List<Action> }
 
+type ScoreKind = whole | fractional | neighboring | extreme | any_float
+
+// Neighboring scores are a few floats nearer to zero than the anchor, or just across it.
+fn random_score(edit rng: random.Rng, kind: ScoreKind, anchor: F64) -> F64 {
+  sign = if rng.below(2) == 0 { 1.0 } else { -1.0 }
+  match kind {
+    :whole => F64(rng.below(score_count))
+    :fractional => sign * F64(rng.below(2000)) / 1000.0
+    :neighboring => {
+      var score = anchor
+      for _ in 0..rng.below(score_count) {
+        score = score.nextafter(if anchor > 0.0 { -infinity } else { infinity })
+      }
+
+      score
+    }
+    :extreme => sign * [0.0, 5e-324, 1e-323, 1e23, F64.max_value()][rng.below(5)]
+    :any_float => sign * F64.from_bits(u64(rng.below(Int(infinity.bits()))))
+  }
+}
+
+fn random_kind(edit rng: random.Rng) -> ScoreKind { ScoreKind.all[rng.below(ScoreKind.all.size)] }
+
+// Most of a case's scores are of one kind, so that they lie close together.
+fn random_scores(edit rng: random.Rng) -> List<F64> {
+  (usual_kind, anchor_kind) = (random_kind(edit rng), random_kind(edit rng))
+  anchor = random_score(edit rng, anchor_kind, 1.0)
+  List.filled_by(score_count, _ => {
+    kind = if rng.below(8) == 0 { random_kind(edit rng) } else { usual_kind }
+    random_score(edit rng, kind, anchor)
+  })
+}
+
 fn random_case(edit rng: random.Rng) -> Case {
+  scores = random_scores(edit rng)
   var examples = List<Example>(), actions = List<Action>()
   for _ in 0..=rng.below(14) {
-    examples.push(Example { score: F64(rng.below(score_count)), outcome: rng.below(outcome_count) })
+    examples.push(Example {
+      score: scores[rng.below(score_count)],
+      outcome: rng.below(outcome_count),
+    })
   }
 
   for at in 0..=rng.below(5) {
@@ -29,18 +67,26 @@ fn random_cases(seed: u64) -> List<Case> {
   List.filled_by(20, _ => random_case(edit rng))
 }
 
-// Every way to place this many cuts in order.
-fn all_cuts(count: Int) -> List<List<F64>> {
-  if count == 0 { return [[]] }
-  var longer = List<List<F64>>()
-  for cuts in all_cuts(count - 1) {
-    for next in 0..=score_count {
-      if cuts.all(cut => cut <= F64(next)) { longer.push(cuts + [F64(next)]) }
-    }
+fn Case.scores(self) -> List<F64> { @examples.map(example => example.score) }
+
+// Every way to place the cuts in order. Any other cut parts the examples as one of these does.
+fn Case.all_cuts(self) -> List<List<F64>> {
+  var places = @scores().sorted() + [infinity]
+  places.dedup()
+
+  var all: List<List<F64>> = [[]]
+  for _ in 1..@actions.size {
+    all = all.flat_map(cuts => {
+      places.filter(next => cuts.all(cut => cut <= next)).map(next => cuts + [next])
+    })
   }
 
-  longer
+  all
 }
+
+fn Case.score_below(self, cut: F64) -> F64? { @scores().filter(score => score < cut).max() }
+
+fn Case.score_above(self, cut: F64) -> F64? { @scores().filter(score => score >= cut).min() }
 
 fn band_of(cuts: [F64], example: Example) -> Int { cuts.count(cut => cut <= example.score) }
 
@@ -71,7 +117,7 @@ fn Case.permits(self, cuts: [F64]) -> Bool {
 
 test "a fit has the lowest of the cheapest permitted cuts, if any are permitted" (seed: u64) {
   for case in random_cases(seed) {
-    permitted = all_cuts(case.actions.size - 1).filter(cuts => case.permits(cuts))
+    permitted = case.all_cuts().filter(cuts => case.permits(cuts))
     if permitted.is_empty() {
       expect fit(case.examples, case.actions) fails :band_too_small(_)
       continue
@@ -118,11 +164,61 @@ test "each shift does what it says" (seed: u64) {
   for case in random_cases(seed) {
     fitted = fit(case.examples, case.actions) catch :band_too_small(_) { continue }
     cuts = fitted.table.cuts
-    scores = case.examples.map(example => example.score)
     expect fitted.shifts.size == cuts.size
     for at, shifts in fitted.shifts {
-      case.check_shift(cuts, at, shifts.down, scores.filter(score => score < cuts[at]).max())
-      case.check_shift(cuts, at, shifts.up, scores.filter(score => score >= cuts[at]).min())
+      case.check_shift(cuts, at, shifts.down, case.score_below(cuts[at]))
+      case.check_shift(cuts, at, shifts.up, case.score_above(cuts[at]))
     }
+  }
+}
+
+// Whether units * 10^exponent is above a score, as that score is printed.
+fn is_above(units: Int, exponent: Int, score: F64) -> Bool {
+  nearest = F64.from_decimal(units, exponent)
+  if nearest != score { return nearest > score }
+  (digits, own_exponent) = score.decimal_digits() else panic("scores are finite")
+  if digits == 0 { return units > 0 }
+  common = min(exponent, own_exponent)
+  units * 10.pow(exponent - common) > digits * 10.pow(own_exponent - common)
+}
+
+// Counts up through the decimals, one place at a time, until it meets some in the gap.
+fn round_cut(low: F64, high: F64) -> F64 {
+  if low < 0.0 <= high { return 0.0 }
+  if low.nextafter(infinity) == high { return high }
+
+  var exponent = max(low.abs(), high.abs()).log10().to_int_clamped(-400, 400) + 2, first = -1
+  loop {
+    while not is_above(first, exponent, low) { first += 1 }
+    var end = first
+    while not is_above(end, exponent, high) { end += 1 }
+
+    for step in [5, 1] {
+      multiples = List.filled_by(end - first, at => first + at).filter(units => units % step == 0)
+      if multiples.is_empty() { continue }
+      middle = F64.from_decimal(multiples[(multiples.size - 1) / 2], exponent)
+      if middle != low { return middle }
+    }
+
+    first = (first - 1) * 10
+    exponent -= 1
+  }
+}
+
+// The round cut that parts the examples as this one does.
+fn Case.rounded(self, cut: F64) -> F64 {
+  low = @score_below(cut) else return -infinity
+  high = @score_above(cut) else return infinity
+  round_cut(low, high)
+}
+
+test "the table's cuts and the shifts' are the roundest in their gaps" (seed: u64) {
+  for case in random_cases(seed) {
+    fitted = fit(case.examples, case.actions) catch :band_too_small(_) { continue }
+    lower = fitted.shifts.filter_map(shifts => shifts.down?.to)
+    higher = fitted.shifts.filter_map(shifts => shifts.up?.to)
+
+    // Comparing the bits tells -0 from 0.
+    for cut in fitted.table.cuts + lower + higher { expect cut.bits() == case.rounded(cut).bits() }
   }
 }
