@@ -13,6 +13,7 @@ pub fn is_edge(ranked: [Example], at: Int) -> Bool {
 // that meet the size limits are lower, so if the examples run out, the limits can't be met.
 pub fn lowest_edges(ranked: [Example], actions: [Action]) -> List<Int> fails Problem {
   claim if succeeds { meets_limits(ranked, actions, result) } else { fails :band_too_small(_) }
+  claim if fails :band_too_small(shortfall) { runs_out(ranked, actions, shortfall) }
   claim every rival: Rival {
     if meets_limits(ranked, actions, rival.edges) {
       succeeds and every at in 0..result.size { result[at] <= rival.edges[at] }
@@ -27,9 +28,24 @@ pub fn lowest_edges(ranked: [Example], actions: [Action]) -> List<Int> fails Pro
       }
     }
 
+    invariant meets_limits(ranked, actions[..band], edges)
+    invariant every rival: Rival {
+      if meets_limits(ranked, actions[..band], rival.edges) { edges[band] <= rival.edges[band] }
+    }
+
     available = ranked.size - edges[band]
     if available < action.min_size {
+      spec lowest = Rival { edges }
+      prove meets_limits(ranked, actions[..band], lowest.edges)
+      prove is_lowest_end(ranked, actions[..band], ranked.size - available)
       fail :band_too_small(Shortfall { action: action.name, min_size: action.min_size, available })
+    }
+
+    prove every rival: Rival {
+      if meets_limits(ranked, actions[..band + 1], rival.edges) { edges[band] <= rival.edges[band] }
+    } by {
+      shorter = Rival { edges: rival.edges[..band + 1] }
+      prove meets_limits(ranked, actions[..band], shorter.edges)
     }
 
     edges.push(edge_at_or_above(ranked, edges[band] + action.min_size))
@@ -74,6 +90,25 @@ pub spec fn meets_limits(ranked: [Example], actions: [Action], edges: [Int]) -> 
     and edges[0] == 0
     and (every edge in edges { 0 <= edge <= ranked.size and is_edge(ranked, edge) })
     and every band in 0..actions.size { edges[band] + actions[band].min_size <= edges[band + 1] }
+}
+
+// These actions' bands can meet their limits and end here, but not any lower.
+pub spec fn is_lowest_end(ranked: [Example], actions: [Action], end: Int) -> Bool {
+  (any rival: Rival {
+    meets_limits(ranked, actions, rival.edges) and rival.edges[actions.size] == end
+  })
+    and every rival: Rival {
+      if meets_limits(ranked, actions, rival.edges) { end <= rival.edges[actions.size] }
+    }
+}
+
+// The action that's named needs more examples than lie beyond the earlier bands' lowest end.
+pub spec fn runs_out(ranked: [Example], actions: [Action], shortfall: Shortfall) -> Bool {
+  shortfall.available < shortfall.min_size and any band, action in actions {
+    shortfall.action == action.name
+      and shortfall.min_size == action.min_size
+      and is_lowest_end(ranked, actions[..band], ranked.size - shortfall.available)
+  }
 }
 
 // The examples before the edge are below the cut, and the rest aren't.

@@ -1,6 +1,6 @@
 // Finds the cheapest edges by dynamic programming, in one pass over the examples for each action.
 
-import ./edges { Rival, is_edge, lowest_edges, meets_limits }
+import ./edges { Rival, is_edge, lowest_edges, meets_limits, runs_out }
 import ./inputs { Action, Example, Problem, price }
 
 part proofs/search
@@ -14,6 +14,7 @@ type Stage { costs: List<i128>, starts: List<Int> }
 pub fn cheapest_edges(ranked: [Example], actions: [Action]) -> List<Int> fails Problem {
   require not actions.is_empty()
   claim if succeeds { is_split(ranked, actions, result) } else { fails :band_too_small(_) }
+  claim if fails :band_too_small(shortfall) { runs_out(ranked, actions, shortfall) }
   claim every rival: Rival {
     if is_split(ranked, actions, rival.edges) {
       succeeds

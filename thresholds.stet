@@ -2,11 +2,12 @@
 
 pub module
 
-import ./edges { cut_at }
+import ./edges { cut_at, runs_out }
 import ./inputs { is_ranked, is_valid, rank }
 import ./lookup { are_in_order }
 import ./proofs/cuts { agree, band_agrees, is_searched, permitted_cuts_are_searched, totals_agree }
-import ./rules { are_permitted, band_cost, band_size, total_cost }
+import ./proofs/shortfall { running_out_is_a_shortfall }
+import ./rules { are_permitted, band_cost, band_size, is_shortfall, total_cost }
 import ./search { cheapest_edges }
 import ./shifts { shifts_of }
 
@@ -60,7 +61,15 @@ pub fn fit(examples: [Example], actions: [Action]) -> Fit fails Problem {
     if fails :band_too_small(_) { not are_permitted(examples, actions, other) }
   }
 
+  // A shortfall names the first action that can't get its minimum, and the most that it could get.
+  claim if fails :band_too_small(reported) { is_shortfall(examples, actions, reported) }
+
   ranked = rank(examples, actions)
+  prove every reported: Shortfall {
+    if runs_out(ranked, actions, reported) { is_shortfall(examples, actions, reported) }
+  } by {
+    running_out_is_a_shortfall(examples, ranked, actions, reported)
+  }
 
   // Searching the edges leaves out no permitted cuts.
   prove every other: List<F64> {

@@ -22,7 +22,7 @@ spec fn edge_of(ranked: [Example], cut: F64) -> Int {
   ranked.find_where(example => cut <= example.score) else ranked.size
 }
 
-spec fn edges_of(ranked: [Example], cuts: [F64]) -> [Int] {
+pub spec fn edges_of(ranked: [Example], cuts: [F64]) -> [Int] {
   claim result.size == cuts.size + 2 and result[0] == 0 and result[cuts.size + 1] == ranked.size
   claim every at in 1..cuts.size + 1 { result[at] == edge_of(ranked, cuts[at - 1]) }
 
@@ -72,6 +72,15 @@ pub proof fn band_agrees(
     == cost_before(ranked, action, edges[band + 1]) - cost_before(ranked, action, edges[band])
 
   slice_adds_up(ranked, action, cuts, band, edges[band], edges[band + 1])
+}
+
+pub proof fn sizes_agree(examples: [Example], ranked: [Example], cuts: [F64], edges: [Int]) {
+  require is_permutation(ranked, examples), is_ranked(ranked), agree(ranked, cuts, edges)
+  claim every band in 0..cuts.size + 1 {
+    band_size(examples, cuts, band) == edges[band + 1] - edges[band]
+  } by {
+    band_agrees(examples, ranked, Action { name: "any", costs: [] }, cuts, edges, band)
+  }
 }
 
 pub proof fn totals_agree(

@@ -1,7 +1,7 @@
 // Compares the package with a model that tries every set of cuts, and shares none of its code.
 
 import random
-import thresholds { Action, Band, Example, Shift, fit }
+import thresholds { Action, Band, Example, Shift, Shortfall, fit }
 
 // Each case draws its scores from this many. With so few, they often tie.
 const score_count = 7
@@ -109,17 +109,34 @@ fn Case.cost(self, cuts: [F64]) -> Int {
   @examples.sum(example => @actions[band_of(cuts, example)].costs[example.outcome])
 }
 
+fn Case.size(self, cuts: [F64], band: Int) -> Int {
+  @examples.count(example => band_of(cuts, example) == band)
+}
+
 fn Case.permits(self, cuts: [F64]) -> Bool {
-  every at, action in @actions {
-    @examples.count(example => band_of(cuts, example) == at) >= action.min_size
+  every at, action in @actions { @size(cuts, at) >= action.min_size }
+}
+
+// Strikes out the cuts that miss each action's limit in turn, until none would be left.
+fn Case.shortfall(self) -> Shortfall? {
+  var left = @all_cuts()
+  for at, action in @actions {
+    available = left.map(cuts => @size(cuts, at)).max() else panic("some cuts are left")
+    left.retain(cuts => @size(cuts, at) >= action.min_size)
+    if left.is_empty() {
+      return Shortfall { action: action.name, min_size: action.min_size, available }
+    }
   }
+
+  none
 }
 
 test "a fit has the lowest of the cheapest permitted cuts, if any are permitted" (seed: u64) {
   for case in random_cases(seed) {
     permitted = case.all_cuts().filter(cuts => case.permits(cuts))
     if permitted.is_empty() {
-      expect fit(case.examples, case.actions) fails :band_too_small(_)
+      expect fit(case.examples, case.actions) fails :band_too_small(shortfall)
+        and shortfall == case.shortfall()
       continue
     }
 
