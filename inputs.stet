@@ -43,6 +43,7 @@ Problem is Shown {
 pub fn rank(examples: [Example], actions: [Action]) -> List<Example> fails Problem {
   claim succeeds == is_valid(examples, actions)
   claim never (fails :band_too_small(_))
+  claim if fails problem { is_flaw(examples, actions, problem) }
   claim if succeeds { is_permutation(result, examples) and is_ranked(result) }
   claim if succeeds { is_valid(result, actions) }
 
@@ -70,6 +71,19 @@ pub spec fn is_valid(examples: [Example], actions: [Action]) -> Bool {
     and every example in examples {
       example.score.is_finite() and 0 <= example.outcome < actions[0].costs.size
     }
+}
+
+// The input really has this flaw, at the position that's given.
+pub spec fn is_flaw(examples: [Example], actions: [Action], problem: Problem) -> Bool {
+  match problem {
+    :no_actions => actions.size == 0
+    :no_examples => examples.size == 0
+    :uneven_costs(at) => 0 <= at < actions.size and actions[at].costs.size != actions[0].costs.size
+    :score_not_finite(at) => 0 <= at < examples.size and not examples[at].score.is_finite()
+    :unknown_outcome(at) => 0 <= at < examples.size
+      and every action in actions { action.costs.get(examples[at].outcome) is none }
+    :band_too_small(_) => false
+  }
 }
 
 pub spec fn is_ranked(examples: [Example]) -> Bool {

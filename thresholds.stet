@@ -3,7 +3,7 @@
 pub module
 
 import ./edges { cut_at, runs_out }
-import ./inputs { is_ranked, is_valid, rank }
+import ./inputs { is_flaw, is_ranked, is_valid, rank }
 import ./lookup { are_in_order }
 import ./proofs/cuts { agree, band_agrees, is_searched, permitted_cuts_are_searched, totals_agree }
 import ./proofs/shortfall { running_out_is_a_shortfall }
@@ -63,6 +63,11 @@ pub fn fit(examples: [Example], actions: [Action]) -> Fit fails Problem {
 
   // A shortfall names the first action that can't get its minimum, and the most that it could get.
   claim if fails :band_too_small(reported) { is_shortfall(examples, actions, reported) }
+
+  // Any other problem points at something that's wrong with the input.
+  claim if fails problem {
+    problem is :band_too_small(_) or is_flaw(examples, actions, problem)
+  }
 
   ranked = rank(examples, actions)
   prove every reported: Shortfall {
