@@ -8,6 +8,14 @@ pub spec fn band_size(examples: [Example], cuts: [F64], band: Int) -> Int {
   examples.count(example => is_in_band(example.score, cuts, band))
 }
 
+pub spec fn are_outcome_counts(examples: [Example], cuts: [F64], band: Int, counts: [Int]) -> Bool {
+  every outcome, count in counts {
+    count == examples.count(
+      example => is_in_band(example.score, cuts, band) and example.outcome == outcome
+    )
+  }
+}
+
 pub spec fn band_cost(examples: [Example], action: Action, cuts: [F64], band: Int) -> Int {
   examples.sum(example => if is_in_band(example.score, cuts, band) {
     price(action, example)

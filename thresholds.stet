@@ -3,11 +3,13 @@
 pub module
 
 import ./edges { cut_at, runs_out }
-import ./inputs { is_flaw, is_ranked, is_valid, rank }
+import ./inputs { is_flaw, is_ranked, is_valid, price, rank }
 import ./lookup { are_in_order }
-import ./proofs/cuts { agree, band_agrees, is_searched, permitted_cuts_are_searched, totals_agree }
+import ./proofs/cuts {
+  agree, band_agrees, is_searched, outcomes_agree, permitted_cuts_are_searched, totals_agree,
+}
 import ./proofs/shortfall { running_out_is_a_shortfall }
-import ./rules { are_permitted, band_cost, band_size, is_shortfall, total_cost }
+import ./rules { are_outcome_counts, are_permitted, band_cost, band_size, is_shortfall, total_cost }
 import ./search { cheapest_edges }
 import ./shifts { shifts_of }
 
@@ -43,14 +45,17 @@ pub fn fit(examples: [Example], actions: [Action]) -> Fit fails Problem {
     }
   }
 
-  // The sizes and costs are those that the table gives on the examples.
+  // The counts and costs are those that the table gives on the examples.
   claim if succeeds {
     result.cost == total_cost(examples, actions, result.table.cuts)
   }
 
   claim if succeeds {
     result.bands.size == actions.size and every at, band in result.bands {
-      band.size == band_size(examples, result.table.cuts, at)
+      band.action == actions[at].name
+        and band.outcome_counts.size == actions[at].costs.size
+        and are_outcome_counts(examples, result.table.cuts, at, band.outcome_counts)
+        and band.size == band_size(examples, result.table.cuts, at)
         and band.cost == band_cost(examples, actions[at], result.table.cuts, at)
     }
   }
@@ -93,7 +98,9 @@ pub fn fit(examples: [Example], actions: [Action]) -> Fit fails Problem {
   prove every at, band in bands {
     band.size == band_size(examples, cuts, at)
       and band.cost == band_cost(examples, actions[at], cuts, at)
+      and are_outcome_counts(examples, cuts, at, band.outcome_counts)
   } by {
+    outcomes_agree(examples, ranked, cuts, edges, at, band.outcome_counts)
     band_agrees(examples, ranked, actions[at], cuts, edges, at)
   }
 
@@ -117,6 +124,13 @@ fn cuts_at(ranked: [Example], edges: [Int]) -> List<F64> {
 }
 
 fn tally(members: [Example], action: Action) -> Band {
+  claim result.action == action.name and result.size == members.size
+  claim result.cost == members.sum(example => price(action, example))
+  claim result.outcome_counts.size == action.costs.size
+  claim every outcome, count in result.outcome_counts {
+    count == members.count(example => example.outcome == outcome)
+  }
+
   var outcome_counts = List.filled(action.costs.size, 0)
   for example in members { outcome_counts[example.outcome] += 1 }
   Band { action: action.name, size: members.size, outcome_counts, cost: action.cost_on(members) }

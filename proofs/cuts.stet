@@ -4,7 +4,7 @@
 import ../edges { Rival, is_edge, parts_at }
 import ../inputs { Action, Example, is_ranked, price }
 import ../lookup { are_in_order, is_in_band }
-import ../rules { are_permitted, band_cost, band_size, total_cost }
+import ../rules { are_outcome_counts, are_permitted, band_cost, band_size, total_cost }
 import ../search { cost_before, cost_of_bands, is_split }
 
 pub spec fn agree(ranked: [Example], cuts: [F64], edges: [Int]) -> Bool {
@@ -81,6 +81,56 @@ pub proof fn sizes_agree(examples: [Example], ranked: [Example], cuts: [F64], ed
   } by {
     band_agrees(examples, ranked, Action { name: "any", costs: [] }, cuts, edges, band)
   }
+}
+
+pub proof fn outcomes_agree(
+  examples: [Example],
+  ranked: [Example],
+  cuts: [F64],
+  edges: [Int],
+  band: Int,
+  counts: [Int],
+) {
+  require is_permutation(ranked, examples), is_ranked(ranked), agree(ranked, cuts, edges)
+  require 0 <= band <= cuts.size
+  require every outcome, count in counts {
+    count == ranked[edges[band]..edges[band + 1]].count(example => example.outcome == outcome)
+  }
+
+  claim are_outcome_counts(examples, cuts, band, counts)
+
+  prove every outcome, count in counts {
+    count == ranked.count(
+      example => is_in_band(example.score, cuts, band) and example.outcome == outcome
+    )
+  } by {
+    count_is_in_slice(
+      ranked,
+      edges[band],
+      edges[band + 1],
+      example => is_in_band(example.score, cuts, band) and example.outcome == outcome,
+      example => example.outcome == outcome,
+    )
+  }
+}
+
+proof fn count_is_in_slice(
+  ranked: [Example],
+  start: Int,
+  end: Int,
+  in_whole: fn(Example) -> Bool,
+  in_slice: fn(Example) -> Bool,
+) {
+  require 0 <= start <= end <= ranked.size
+  require every at, example in ranked {
+    in_whole(example) == (start <= at < end and in_slice(example))
+  }
+
+  claim ranked.count(in_whole) == ranked[start..end].count(in_slice)
+
+  prove ranked[..start].count(in_whole) == 0
+  prove ranked[end..].count(in_whole) == 0
+  prove ranked[start..end].count(in_whole) == ranked[start..end].count(in_slice)
 }
 
 pub proof fn totals_agree(
