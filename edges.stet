@@ -67,6 +67,10 @@ pub fn edge_at_or_above(ranked: [Example], from: Int) -> Int {
 }
 
 pub fn edge_at_or_below(ranked: [Example], from: Int) -> Int {
+  require 0 <= from <= ranked.size
+  claim 0 <= result <= from and is_edge(ranked, result)
+  claim every at in result + 1..from + 1 { not is_edge(ranked, at) }
+
   for at in reverse 1..from + 1 {
     if is_edge(ranked, at) { return at }
   }

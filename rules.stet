@@ -3,6 +3,7 @@
 
 import ./inputs { Action, Example, Shortfall, price }
 import ./lookup { are_in_order, is_in_band }
+import ./shifts { Shift, Shifts }
 
 pub spec fn band_size(examples: [Example], cuts: [F64], band: Int) -> Int {
   examples.count(example => is_in_band(example.score, cuts, band))
@@ -32,6 +33,73 @@ pub spec fn are_permitted(examples: [Example], actions: [Action], cuts: [F64]) -
   actions.size == cuts.size + 1
     and are_in_order(cuts)
     and every band, action in actions { band_size(examples, cuts, band) >= action.min_size }
+}
+
+// Cut `at` is shifted past the nearest score on each side, unless that side has no examples.
+pub spec fn are_shifts(
+  examples: [Example],
+  actions: [Action],
+  cuts: [F64],
+  at: Int,
+  reported: Shifts,
+) -> Bool {
+  cut = cuts.get(at) else return false
+  is_down_right = if reported.down is some(down) {
+    has_one_score(examples, down.to, cut) and is_shift(examples, actions, cuts, at, down)
+  } else {
+    every example in examples { cut <= example.score }
+  }
+
+  is_up_right = if reported.up is some(up) {
+    has_one_score(examples, cut, up.to) and is_shift(examples, actions, cuts, at, up)
+  } else {
+    every example in examples { example.score < cut }
+  }
+
+  is_down_right and is_up_right
+}
+
+pub spec fn is_missed_saving(possible: Shift?) -> Bool {
+  possible is some(shift) and shift.is_permitted and shift.extra_cost < 0
+}
+
+// Some examples lie between these two cuts, and they all have the same score.
+pub spec fn has_one_score(examples: [Example], low: F64, high: F64) -> Bool {
+  any nearest in examples {
+    low <= nearest.score < high and every other in examples {
+      if low <= other.score < high { other.score == nearest.score }
+    }
+  }
+}
+
+// The shift's figures are those that come from running the examples through the shifted cuts.
+pub spec fn is_shift(
+  examples: [Example],
+  actions: [Action],
+  cuts: [F64],
+  at: Int,
+  shift: Shift,
+) -> Bool {
+  after = shifted(cuts, at, shift.to)
+  are_in_order(after)
+    and shift.moved == examples.count(example => changes_band(example.score, cuts, after))
+    and shift.extra_cost
+      == total_cost(examples, actions, after) - total_cost(examples, actions, cuts)
+    and shift.is_permitted == are_permitted(examples, actions, after)
+}
+
+// One cut goes to a new value, and so does any other that's in its way.
+pub spec fn shifted(cuts: [F64], at: Int, to: F64) -> [F64] {
+  range_list(0, cuts.size).map(other => {
+    is_clear = (other < at and cuts[other] <= to) or (other > at and to <= cuts[other])
+    if is_clear { cuts[other] } else { to }
+  })
+}
+
+pub spec fn changes_band(score: F64, before: [F64], after: [F64]) -> Bool {
+  any band in 0..before.size + 1 {
+    is_in_band(score, before, band) != is_in_band(score, after, band)
+  }
 }
 
 // It names an action that needs more examples than the earlier ones can leave it. Since those can

@@ -1,7 +1,8 @@
 // Works out what it would cost to move a cut.
 
-import ./edges { cut_at, edge_at_or_above, edge_at_or_below }
-import ./inputs { Action, Example }
+import ./edges { cut_at, edge_at_or_above, edge_at_or_below, is_edge, parts_at }
+import ./inputs { Action, Example, is_ranked }
+import ./search { cost_before, is_split }
 
 // The smallest move in each direction that changes an example's action. It's none if there are no
 // examples on that side of the cut.
@@ -17,6 +18,9 @@ pub data Shift {
 
 // Cut n lies between bands n and n + 1.
 pub fn shifts_of(ranked: [Example], actions: [Action], edges: [Int], cut: Int) -> Shifts {
+  proved require is_ranked(ranked), is_split(ranked, actions, edges), 0 <= cut < actions.size - 1
+  claim are_moves(ranked, actions, edges, cut, result)
+
   edge = edges[cut + 1]
   var shifts = Shifts { down: none, up: none }
   if edge > 0 {
@@ -31,6 +35,10 @@ pub fn shifts_of(ranked: [Example], actions: [Action], edges: [Int], cut: Int) -
 }
 
 fn shift(ranked: [Example], actions: [Action], edges: [Int], cut: Int, new_edge: Int) -> Shift {
+  proved require is_ranked(ranked), is_split(ranked, actions, edges), 0 <= cut < actions.size - 1
+  proved require is_next_edge(ranked, edges[cut + 1], new_edge)
+  claim is_move(ranked, actions, edges, cut, new_edge, result)
+
   edge = edges[cut + 1]
   first_moved = min(edge, new_edge)
   moved = ranked[first_moved..max(edge, new_edge)]
@@ -45,4 +53,68 @@ fn shift(ranked: [Example], actions: [Action], edges: [Int], cut: Int, new_edge:
     extra_cost: actions[gainer].cost_on(moved) - actions[loser].cost_on(moved),
     is_permitted: edges[loser + 1] - edges[loser] - moved.size >= actions[loser].min_size,
   }
+}
+
+// The cut's edge moves to the next one on each side that has any examples.
+pub spec fn are_moves(
+  ranked: [Example],
+  actions: [Action],
+  edges: [Int],
+  cut: Int,
+  shifts: Shifts,
+) -> Bool {
+  require edges.size == actions.size + 1, 0 <= cut < actions.size - 1
+
+  edge = edges[cut + 1]
+  is_down_right = if shifts.down is some(down) {
+    is_move(ranked, actions, edges, cut, edge - down.moved, down)
+  } else {
+    edge == 0
+  }
+
+  is_up_right = if shifts.up is some(up) {
+    is_move(ranked, actions, edges, cut, edge + up.moved, up)
+  } else {
+    edge == ranked.size
+  }
+
+  is_down_right and is_up_right
+}
+
+// The examples between the cut's edge and the new one leave the band that they were in.
+pub spec fn is_move(
+  ranked: [Example],
+  actions: [Action],
+  edges: [Int],
+  cut: Int,
+  new_edge: Int,
+  reported: Shift,
+) -> Bool {
+  require edges.size == actions.size + 1, 0 <= cut < actions.size - 1
+
+  edge = edges[cut + 1]
+  (start, end) = (min(edge, new_edge), max(edge, new_edge))
+  gainer = if new_edge < edge { cut + 1 } else { cut }
+  is_next_edge(ranked, edge, new_edge)
+    and parts_at(ranked, reported.to, new_edge)
+    and reported.moved == end - start
+    and any loser in 0..actions.size {
+      edges[loser] <= start < edges[loser + 1]
+        and reported.extra_cost
+          == cost_between(ranked, actions[gainer], start, end)
+            - cost_between(ranked, actions[loser], start, end)
+        and reported.is_permitted
+          == (edges[loser + 1] - edges[loser] - reported.moved >= actions[loser].min_size)
+    }
+}
+
+// There's no other edge between the two.
+spec fn is_next_edge(ranked: [Example], edge: Int, next: Int) -> Bool {
+  0 <= min(edge, next) < max(edge, next) <= ranked.size
+    and is_edge(ranked, next)
+    and every at in min(edge, next) + 1..max(edge, next) { not is_edge(ranked, at) }
+}
+
+pub spec fn cost_between(ranked: [Example], action: Action, start: Int, end: Int) -> Int {
+  cost_before(ranked, action, end) - cost_before(ranked, action, start)
 }

@@ -8,8 +8,12 @@ import ./lookup { are_in_order }
 import ./proofs/cuts {
   agree, band_agrees, is_searched, outcomes_agree, permitted_cuts_are_searched, totals_agree,
 }
+import ./proofs/shifts as shift_proofs { moves_are_shifts }
 import ./proofs/shortfall { running_out_is_a_shortfall }
-import ./rules { are_outcome_counts, are_permitted, band_cost, band_size, is_shortfall, total_cost }
+import ./rules {
+  are_outcome_counts, are_permitted, are_shifts, band_cost, band_size, is_missed_saving,
+  is_shortfall, total_cost,
+}
 import ./search { cheapest_edges }
 import ./shifts { shifts_of }
 
@@ -60,6 +64,20 @@ pub fn fit(examples: [Example], actions: [Action]) -> Fit fails Problem {
     }
   }
 
+  // So are each shift's, with its cut moved past the nearest score.
+  claim if succeeds {
+    result.shifts.size == result.table.cuts.size and every at, reported in result.shifts {
+      are_shifts(examples, actions, result.table.cuts, at, reported)
+    }
+  }
+
+  // Nobody is shown a permitted shift that would beat the table that they were given.
+  claim if succeeds {
+    every reported in result.shifts {
+      not is_missed_saving(reported.down) and not is_missed_saving(reported.up)
+    }
+  }
+
   // Valid input is only refused for its size limits, and only if no cuts meet them.
   claim is_valid(examples, actions) == (succeeds or fails :band_too_small(_))
   claim every other: List<F64> {
@@ -104,11 +122,16 @@ pub fn fit(examples: [Example], actions: [Action]) -> Fit fails Problem {
     band_agrees(examples, ranked, actions[at], cuts, edges, at)
   }
 
+  cut_shifts = List.filled_by(actions.size - 1, at => shifts_of(ranked, actions, edges, at))
+  prove every at, reported in cut_shifts { are_shifts(examples, actions, cuts, at, reported) } by {
+    moves_are_shifts(examples, ranked, actions, cuts, edges, at, reported)
+  }
+
   Fit {
     table: Table.of(actions.map(action => action.name), cuts) else panic("the edges are in order"),
     cost: bands.sum(band => band.cost),
     bands,
-    shifts: List.filled_by(actions.size - 1, at => shifts_of(ranked, actions, edges, at)),
+    shifts: cut_shifts,
   }
 }
 

@@ -114,7 +114,7 @@ pub proof fn outcomes_agree(
   }
 }
 
-proof fn count_is_in_slice(
+pub proof fn count_is_in_slice(
   ranked: [Example],
   start: Int,
   end: Int,
