@@ -22,6 +22,12 @@ test "a cut may equal the higher score, but not the lower one" {
   expect roundest_between(-1.0, -0.0).bits() == 0
 }
 
+test "a gap with an infinite end is cut at zero, or else at its top" {
+  expect roundest_between(-F64.infinity(), 0.27) == 0.0
+  expect roundest_between(-F64.infinity(), -0.27) == -0.27
+  expect roundest_between(0.27, F64.infinity()) == F64.infinity()
+}
+
 test "neighboring floats are told apart" {
   low = each(0.0, 0.3, 1.0, -1.0, 1e23, 5e-324, -5e-324, -F64.max_value())
   high = low.nextafter(F64.infinity())
