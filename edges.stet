@@ -81,7 +81,8 @@ pub fn edge_at_or_below(ranked: [Example], from: Int) -> Int {
 // Returns a cut that parts the examples at an edge. If they're all on one side, the cut is
 // infinite, so that no new score gets an action that none of the examples got.
 pub fn cut_at(ranked: [Example], edge: Int) -> F64 {
-  claim if is_ranked(ranked) { parts_at(ranked, result, edge) }
+  proved require is_ranked(ranked), is_edge(ranked, edge)
+  claim parts_at(ranked, result, edge)
 
   if edge == 0 { return -F64.infinity() }
   if edge == ranked.size { return F64.infinity() }

@@ -8,8 +8,12 @@ pub data Example { score: F64, outcome: Int }
 pub data Action { name: Text, costs: List<Int>, min_size: Size = 0 }
 
 internal fn Action.cost_on(self, examples: [Example]) -> i128 {
+  proved require has_costs(self, examples)
   claim result == examples.sum(example => price(self, example))
+  claim is_bounded(result, examples.size)
 
+  // The prover can find this by itself, but only after a long search.
+  proof sum_bounds(examples, example => price(self, example), Int.min_value(), Int.max_value())
   examples.sum(example => i128(@costs[example.outcome]))
 }
 
@@ -92,7 +96,16 @@ pub spec fn is_ranked(examples: [Example]) -> Bool {
   }
 }
 
+pub spec fn has_costs(action: Action, examples: [Example]) -> Bool {
+  every example in examples { 0 <= example.outcome < action.costs.size }
+}
+
 // Valid input has a cost for every outcome. The 0 only gives this a value for all other input.
 pub spec fn price(action: Action, example: Example) -> Int {
   action.costs.get(example.outcome) else 0
+}
+
+// This many Ints could add up to the cost. For the size of any list, that's well inside an i128.
+pub spec fn is_bounded(cost: Int, count: Int) -> Bool {
+  count * Int.min_value() <= cost <= count * Int.max_value()
 }

@@ -1,7 +1,5 @@
 // Finds a round number to stand in the gap between two scores.
 
-must not panic
-
 // Any F64 can be written with this many significant digits.
 const max_digits = 17
 const digits_limit = 10.pow(max_digits)

@@ -1,7 +1,7 @@
 // Finds the cheapest edges by dynamic programming, in one pass over the examples for each action.
 
 import ./edges { Rival, is_edge, lowest_edges, meets_limits, runs_out }
-import ./inputs { Action, Example, Problem, price }
+import ./inputs { Action, Example, Problem, has_costs, is_bounded, price }
 
 part proofs/search
 
@@ -13,6 +13,7 @@ type Stage { costs: List<i128>, starts: List<Int> }
 // Returns the cheapest edges that meet the size limits. If several tie, it returns the lowest.
 pub fn cheapest_edges(ranked: [Example], actions: [Action]) -> List<Int> fails Problem {
   require not actions.is_empty()
+  proved require every action in actions { has_costs(action, ranked) }
   claim if succeeds { is_split(ranked, actions, result) } else { fails :band_too_small(_) }
   claim if fails :band_too_small(shortfall) { runs_out(ranked, actions, shortfall) }
   claim every rival: Rival {
@@ -27,7 +28,9 @@ pub fn cheapest_edges(ranked: [Example], actions: [Action]) -> List<Int> fails P
 
   var costs = running_costs(ranked, actions[0]), starts = List<List<Int>>()
   for band in 1..actions.size {
-    invariant costs.size == ranked.size + 1 and starts.size == band - 1
+    invariant costs.size == ranked.size + 1 and starts.size == band - 1 and are_bounded(costs)
+
+    invariant every row in starts { are_positions(row, ranked.size) }
 
     // Every start that's recorded makes a permitted band, following them back gives these costs,
     // and no other edges get to the same end for less.
@@ -67,6 +70,8 @@ pub fn cheapest_edges(ranked: [Example], actions: [Action]) -> List<Int> fails P
 fn add_band(ranked: [Example], action: Action, earlier: [i128], lowest_start: Int) -> Stage {
   require earlier.size == ranked.size + 1, 0 <= lowest_start <= ranked.size - action.min_size
   require is_edge(ranked, lowest_start)
+  proved require has_costs(action, ranked), are_bounded(earlier)
+  claim are_bounded(result.costs) and are_positions(result.starts, ranked.size)
   claim result.costs.size == earlier.size
     and are_starts(ranked, action, result.starts, lowest_start)
   claim every end in lowest_start + action.min_size..earlier.size {
@@ -110,11 +115,14 @@ fn add_band(ranked: [Example], action: Action, earlier: [i128], lowest_start: In
       }
     }
 
+    invariant are_bounded(costs) and are_positions(starts, ranked.size)
+
     start = end - action.min_size
     if is_edge(ranked, start) and earlier[start] - running[start] < earlier[best] - running[best] {
       best = start
     }
 
+    proof cost_is_bounded(ranked, action, best, end)
     costs[end] = earlier[best] + running[end] - running[best]
     starts[end] = best
   }
@@ -125,7 +133,8 @@ fn add_band(ranked: [Example], action: Action, earlier: [i128], lowest_start: In
 // Item n is the cost of taking the action on the first n examples. No sum of Ints overflows an
 // i128.
 fn running_costs(ranked: [Example], action: Action) -> List<i128> {
-  claim result.size == ranked.size + 1
+  proved require has_costs(action, ranked)
+  claim result.size == ranked.size + 1 and are_bounded(result)
   claim every edge, cost in result { cost == cost_before(ranked, action, edge) }
 
   var running = List.filled(ranked.size + 1, i128(0))
@@ -138,6 +147,7 @@ fn running_costs(ranked: [Example], action: Action) -> List<i128> {
 
 // Each band ends where the next one starts. The first starts at 0, so starts[0] is for the second.
 fn trace_back(starts: [List<Int>], last_edge: Int) -> List<Int> {
+  proved require 0 <= last_edge, every row in starts { are_positions(row, last_edge) }
   claim is_trace(starts, result) and result[starts.size + 1] == last_edge
 
   var edges = List.filled(starts.size + 2, 0)

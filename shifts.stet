@@ -1,7 +1,7 @@
 // Works out what it would cost to move a cut.
 
 import ./edges { cut_at, edge_at_or_above, edge_at_or_below, is_edge, parts_at }
-import ./inputs { Action, Example, is_ranked }
+import ./inputs { Action, Example, has_costs, is_ranked }
 import ./search { cost_before, is_split }
 
 // The smallest move in each direction that changes an example's action. It's none if there are no
@@ -19,6 +19,7 @@ pub data Shift {
 // Cut n lies between bands n and n + 1.
 pub fn shifts_of(ranked: [Example], actions: [Action], edges: [Int], cut: Int) -> Shifts {
   proved require is_ranked(ranked), is_split(ranked, actions, edges), 0 <= cut < actions.size - 1
+  proved require every action in actions { has_costs(action, ranked) }
   claim are_moves(ranked, actions, edges, cut, result)
 
   edge = edges[cut + 1]
@@ -37,6 +38,7 @@ pub fn shifts_of(ranked: [Example], actions: [Action], edges: [Int], cut: Int) -
 fn shift(ranked: [Example], actions: [Action], edges: [Int], cut: Int, new_edge: Int) -> Shift {
   proved require is_ranked(ranked), is_split(ranked, actions, edges), 0 <= cut < actions.size - 1
   proved require is_next_edge(ranked, edges[cut + 1], new_edge)
+  proved require every action in actions { has_costs(action, ranked) }
   claim is_move(ranked, actions, edges, cut, new_edge, result)
 
   edge = edges[cut + 1]

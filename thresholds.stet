@@ -2,8 +2,11 @@
 
 pub module
 
-import ./edges { cut_at, runs_out }
-import ./inputs { is_flaw, is_ranked, is_valid, price, rank }
+must not panic
+must terminate
+
+import ./edges { cut_at, is_edge, runs_out }
+import ./inputs { has_costs, is_bounded, is_flaw, is_ranked, is_valid, price, rank }
 import ./lookup { are_in_order }
 import ./proofs/cuts {
   agree, band_agrees, is_searched, outcomes_agree, permitted_cuts_are_searched, totals_agree,
@@ -127,8 +130,9 @@ pub fn fit(examples: [Example], actions: [Action]) -> Fit fails Problem {
     moves_are_shifts(examples, ranked, actions, cuts, edges, at, reported)
   }
 
+  proof total_fits(bands, edges)
   Fit {
-    table: Table.of(actions.map(action => action.name), cuts) else panic("the edges are in order"),
+    table: Table.of(actions.map(action => action.name), cuts) else never,
     cost: bands.sum(band => band.cost),
     bands,
     shifts: cut_shifts,
@@ -141,14 +145,17 @@ fn cuts_at(ranked: [Example], edges: [Int]) -> List<F64> {
     edges[0] == 0,
     edges[edges.size - 1] == ranked.size
   proved require every at in 0..edges.size - 1 { 0 <= edges[at] <= edges[at + 1] <= ranked.size }
+  proved require every edge in edges { is_edge(ranked, edge) }
   claim agree(ranked, result, edges) and are_in_order(result)
 
   List.filled_by(edges.size - 2, at => cut_at(ranked, edges[at + 1]))
 }
 
 fn tally(members: [Example], action: Action) -> Band {
+  proved require has_costs(action, members)
   claim result.action == action.name and result.size == members.size
   claim result.cost == members.sum(example => price(action, example))
+  claim is_bounded(result.cost, members.size)
   claim result.outcome_counts.size == action.costs.size
   claim every outcome, count in result.outcome_counts {
     count == members.count(example => example.outcome == outcome)
@@ -157,4 +164,13 @@ fn tally(members: [Example], action: Action) -> Band {
   var outcome_counts = List.filled(action.costs.size, 0)
   for example in members { outcome_counts[example.outcome] += 1 }
   Band { action: action.name, size: members.size, outcome_counts, cost: action.cost_on(members) }
+}
+
+// Adding up the bands' costs can't overflow at any point along the way.
+proof fn total_fits(bands: [Band], edges: [Int]) {
+  require edges.size == bands.size + 1, edges[0] == 0
+  require every at, band in bands { is_bounded(band.cost, edges[at + 1] - edges[at]) }
+  claim every count in 0..bands.size + 1 {
+    is_bounded(bands[..count].sum(band => band.cost), edges[count])
+  }
 }

@@ -45,3 +45,19 @@ test "the largest scores and costs are handled exactly" {
   fitted = fit(extremes, actions)
   expect fitted.table.cuts == [0.0] and fitted.cost == i128(least) * 3
 }
+
+test "a shift's cost may be too large for an Int" {
+  actions = [
+    Action { name: "low", costs: [Int.min_value()] },
+    Action { name: "high", costs: [Int.max_value()] },
+  ]
+
+  fitted = fit(examples_of([(1.0, good), (1.0, good)]), actions)
+  expect fitted.shifts[0].down?.extra_cost == (i128(Int.max_value()) - Int.min_value()) * 2
+}
+
+test "the largest minimum size is a shortfall like any other" {
+  most = Size.largest()
+  expect fit(payments(), triage(1, most, most)) fails :band_too_small(shortfall)
+    and shortfall == Shortfall { action: "review", min_size: most, available: 5 }
+}

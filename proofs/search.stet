@@ -78,3 +78,28 @@ proof fn trace_stays_above(
     trace_stays_above(ranked, actions, starts, lowest, edges, band + 1)
   }
 }
+
+// Each position up to the last has a start, which is such a position too.
+spec fn are_positions(starts: [Int], last: Int) -> Bool {
+  starts.size == last + 1 and every start in starts { 0 <= start <= last }
+}
+
+// Item n could be the cost of n examples.
+spec fn are_bounded(costs: [i128]) -> Bool {
+  every count, cost in costs { is_bounded(cost, count) }
+}
+
+proof fn cost_is_bounded(ranked: [Example], action: Action, start: Int, end: Int) {
+  require 0 <= start <= end <= ranked.size
+  claim is_bounded(
+    cost_before(ranked, action, end) - cost_before(ranked, action, start),
+    end - start,
+  )
+
+  sum_bounds(
+    ranked[start..end],
+    example => price(action, example),
+    Int.min_value(),
+    Int.max_value(),
+  )
+}
