@@ -28,16 +28,12 @@ pub fn lowest_edges(ranked: [Example], actions: [Action]) -> List<Int> fails Pro
       }
     }
 
-    invariant meets_limits(ranked, actions[..band], edges)
     invariant every rival: Rival {
       if meets_limits(ranked, actions[..band], rival.edges) { edges[band] <= rival.edges[band] }
     }
 
     available = ranked.size - edges[band]
     if available < action.min_size {
-      spec lowest = Rival { edges }
-      prove meets_limits(ranked, actions[..band], lowest.edges)
-      prove is_lowest_end(ranked, actions[..band], ranked.size - available)
       fail :band_too_small(Shortfall { action: action.name, min_size: action.min_size, available })
     }
 

@@ -64,6 +64,5 @@ fn Printed.whole_units(self, unit_exponent: Int) -> Int {
 
   // Dropping more digits than the number has gives the same answer, and the divisor might not fit.
   dropped = min(unit_exponent - @exponent, max_digits)
-  proof power_grows_with_exponent(10, dropped, max_digits)
   @digits.floor_div(10.pow(dropped))
 }

@@ -30,8 +30,6 @@ pub fn cheapest_edges(ranked: [Example], actions: [Action]) -> List<Int> fails P
   for band in 1..actions.size {
     invariant costs.size == ranked.size + 1 and starts.size == band - 1 and are_bounded(costs)
 
-    invariant every row in starts { are_positions(row, ranked.size) }
-
     // Every start that's recorded makes a permitted band, following them back gives these costs,
     // and no other edges get to the same end for less.
     invariant every at in 0..starts.size {
@@ -114,8 +112,6 @@ fn add_band(ranked: [Example], action: Action, earlier: [i128], lowest_start: In
         }
       }
     }
-
-    invariant are_bounded(costs) and are_positions(starts, ranked.size)
 
     start = end - action.min_size
     if is_edge(ranked, start) and earlier[start] - running[start] < earlier[best] - running[best] {

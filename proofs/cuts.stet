@@ -50,7 +50,6 @@ proof fn slice_adds_up(
 
   prove band_size(ranked[..start], cuts, band) == 0
   prove band_size(ranked[end..], cuts, band) == 0
-  prove band_cost(ranked[..start], action, cuts, band) == 0
   prove band_cost(ranked[start..end], action, cuts, band)
     == ranked[start..end].sum(example => price(action, example))
 }
@@ -130,7 +129,6 @@ pub proof fn count_is_in_slice(
 
   prove ranked[..start].count(in_whole) == 0
   prove ranked[end..].count(in_whole) == 0
-  prove ranked[start..end].count(in_whole) == ranked[start..end].count(in_slice)
 }
 
 pub proof fn totals_agree(

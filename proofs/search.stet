@@ -95,11 +95,4 @@ proof fn cost_is_bounded(ranked: [Example], action: Action, start: Int, end: Int
     cost_before(ranked, action, end) - cost_before(ranked, action, start),
     end - start,
   )
-
-  sum_bounds(
-    ranked[start..end],
-    example => price(action, example),
-    Int.min_value(),
-    Int.max_value(),
-  )
 }

@@ -118,6 +118,8 @@ proof fn move_is_shift(
   new_edges = shifted_edges(edges, at + 1, new_edge)
   shifted_cuts_agree(ranked, cuts, edges, at, shift.to, new_edge)
   totals_agree(examples, ranked, actions, cuts, edges)
+
+  // The shifted cuts cost what their edges do too, so the two totals can be compared band by band.
   totals_agree(examples, ranked, actions, new_cuts, new_edges)
 
   (start, end) = (min(edges[at + 1], new_edge), max(edges[at + 1], new_edge))
@@ -134,6 +136,8 @@ proof fn move_is_shift(
     }
   } by {
     transfer = Transfer { start, end, loser, gainer }
+
+    // No edge falls among the moved examples, so they all come from the one band.
     prove end <= edges[loser + 1]
     shift_is_transfer(edges, at, new_edge, transfer)
     transfer_moves(examples, ranked, cuts, edges, new_cuts, new_edges, transfer)
@@ -154,22 +158,6 @@ proof fn shifted_cuts_agree(
   require 0 <= new_edge <= ranked.size, parts_at(ranked, to, new_edge)
   claim are_in_order(shifted(cuts, at, to))
   claim agree(ranked, shifted(cuts, at, to), shifted_edges(edges, at + 1, new_edge))
-
-  prove every other, cut in cuts {
-    (if cut <= to { edges[other + 1] <= new_edge })
-      and (if to <= cut { new_edge <= edges[other + 1] })
-  } by {
-    lower_cut_has_lower_edge(ranked, cut, to, edges[other + 1], new_edge)
-    lower_cut_has_lower_edge(ranked, to, cut, new_edge, edges[other + 1])
-  }
-}
-
-proof fn lower_cut_has_lower_edge(ranked: [Example], low: F64, high: F64, start: Int, end: Int) {
-  require 0 <= start <= ranked.size, 0 <= end <= ranked.size
-  require parts_at(ranked, low, start), parts_at(ranked, high, end)
-  claim if low <= high { start <= end }
-
-  prove if end < start { ranked[end].score < low }
 }
 
 proof fn shift_is_transfer(edges: [Int], at: Int, new_edge: Int, transfer: Transfer) {
@@ -203,20 +191,6 @@ proof fn transfer_moves(
     == transfer.end - transfer.start
 
   prove band_follows(transfer, edges, new_edges, transfer.gainer)
-  prove every at, example in ranked {
-    changes_band(example.score, cuts, new_cuts) == (transfer.start <= at < transfer.end)
-  } by {
-    prove every band in 0..cuts.size + 1 {
-      is_in_band(example.score, cuts, band) == (edges[band] <= at < edges[band + 1])
-        and is_in_band(example.score, new_cuts, band)
-          == (new_edges[band] <= at < new_edges[band + 1])
-    }
-
-    prove if transfer.start <= at < transfer.end {
-      is_in_band(example.score, cuts, transfer.gainer)
-        != is_in_band(example.score, new_cuts, transfer.gainer)
-    }
-  }
 
   count_is_in_slice(
     ranked,
@@ -248,7 +222,6 @@ proof fn transfer_costs(
 
   if bands > 0 {
     transfer_costs(ranked, actions, edges, new_edges, transfer, bands - 1)
-    prove band_follows(transfer, edges, new_edges, bands - 1)
   }
 }
 
@@ -272,5 +245,4 @@ proof fn transfer_is_permitted(
       >= actions[loser].min_size)
 
   sizes_agree(examples, ranked, new_cuts, new_edges)
-  prove band_follows(transfer, edges, new_edges, loser)
 }

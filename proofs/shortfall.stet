@@ -57,7 +57,6 @@ proof fn lowest_end_leaves_most(
     found = Choice { cuts: rival.edges[1..].map(edge => score_at(ranked, edge)) }
     sizes_agree(examples, ranked, found.cuts, rival.edges + [ranked.size])
     prove are_in_order(found.cuts)
-    prove satisfy(examples, earlier, found.cuts)
   }
 }
 
