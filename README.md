@@ -65,20 +65,35 @@ examples took 0.4 s and 150 MB, and ten million took 3.4 s and 1.3 GB.
 
 ## What's proved
 
-These hold for every call that finishes. The claims are on `fit` and in lookup.stet, and rules.stet
-defines their terms.
+These hold for every input. The claims are on `fit` and in lookup.stet, and rules.stet and
+inputs.stet define their terms.
 
+- Every call finishes, and none panics.
 - Each finite score is in exactly one band, and the table looks up that one. Equal scores get the
   same action, and a higher score never gets one that was declared earlier.
 - The final, rounded cuts give every band at least its minimum size, and no other cuts that do so
   cost less on the examples.
 - Rounding a cut moves no example to another band.
-- Valid input is refused only if no cuts can meet its size limits.
-- The total cost, and each band's size and cost, are those that the cuts give on the examples.
+- The total cost, and each band's action, size, counts by outcome and cost, are those that the cuts
+  give on the examples.
+- Each cut has a shift to each side that has examples, and it passes just the nearest score. Its
+  `moved`, `extra_cost` and `is_permitted` are those that the shifted cuts give on the examples. No
+  permitted shift shows a saving.
+- Valid input is refused only if no cuts can meet its size limits. The shortfall then names the
+  first action that falls short, its minimum size, and the most examples that it could get while the
+  earlier actions get their minimums.
+- Bad input is always refused, for a flaw that it really has, at the position that's given.
+
+The proofs rely on the claims of Stet's standard library. They don't limit a call's time or memory,
+so a large enough input can still run out of memory.
 
 ## What's only tested
 
-- The shifts, the counts by outcome and the choice among equally cheap cuts are compared with a slow
-  model, and so is how round a cut is.
-- The details in a `Problem` are tested by example.
-- That a call finishes without a panic is tested, and indexes and arithmetic are checked as it runs.
+- A cut is proved to lie in the right gap between scores. That it's the roundest number there, or
+  infinite if all the examples are on one side, is only tested, for both the table and its shifts.
+- So is the choice of the lowest among equally cheap cuts, and that the order of the examples makes
+  no difference.
+- The wording of a `Problem` is tested by example.
+
+The first two are in tests/model.tests, which compares whole fits and shortfalls with a model that
+tries every set of cuts. Its scores are whole, fractional, negative, tied, neighboring and extreme.
