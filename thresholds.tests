@@ -61,3 +61,19 @@ test "the largest minimum size is a shortfall like any other" {
   expect fit(payments(), triage(1, most, most)) fails :band_too_small(shortfall)
     and shortfall == Shortfall { action: "review", min_size: most, available: 5 }
 }
+
+fn refusal(actions: [Action]) -> Problem? {
+  _ = fit(payments(), actions) catch problem { return problem }
+  none
+}
+
+test "a shortfall says which of two actions with the same name fell short" {
+  var too_few_low = triage(accept: 7), too_few_high = triage(reject: 7)
+  too_few_low[0].name = "reject"
+  too_few_high[0].name = "reject"
+
+  expect refusal(too_few_low) is some(low)
+    and refusal(too_few_high) is some(high)
+    and low != high
+    and "{low}" != "{high}"
+}
