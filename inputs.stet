@@ -26,8 +26,9 @@ pub type Problem =
   | band_too_small(Shortfall)
 
 // The first action whose minimum size can't be met. Even if the actions before it take as few
-// examples as they can, only `available` are left.
-pub data Shortfall { action: Text, min_size: Int, available: Int }
+// examples as they can, only `available` are left. Two actions may have the same name, so use
+// `position` to find this one among those that were declared.
+pub data Shortfall { position: Int, action: Text, min_size: Int, available: Int }
 
 Problem is Shown {
   fn text(self) -> Text {

@@ -102,14 +102,14 @@ pub spec fn changes_band(score: F64, before: [F64], after: [F64]) -> Bool {
   }
 }
 
-// It names an action that needs more examples than the earlier ones can leave it. Since those can
-// all be satisfied, it's the first that falls short.
+// The action at its position needs more examples than the earlier ones can leave it. Since those
+// can all be satisfied, it's the first that falls short.
 pub spec fn is_shortfall(examples: [Example], actions: [Action], shortfall: Shortfall) -> Bool {
-  shortfall.available < shortfall.min_size and any band, action in actions {
-    shortfall.action == action.name
-      and shortfall.min_size == action.min_size
-      and is_most_left(examples, actions[..band], shortfall.available)
-  }
+  action = actions.get(shortfall.position) else return false
+  shortfall.action == action.name
+    and shortfall.min_size == action.min_size
+    and shortfall.available < shortfall.min_size
+    and is_most_left(examples, actions[..shortfall.position], shortfall.available)
 }
 
 // Of the cuts that satisfy the earlier actions, some leave this many examples over, and none leave

@@ -6,6 +6,7 @@ import thresholds { Action, Band, Example, Shift, Shortfall, fit }
 // Each case draws its scores from this many. With so few, they often tie.
 const score_count = 7
 const outcome_count = 3
+const name_count = 4  // So actions often share a name.
 const infinity = F64.infinity()
 
 data Case { examples: List<Example>, actions: List<Action> }
@@ -53,10 +54,10 @@ fn random_case(edit rng: random.Rng) -> Case {
     })
   }
 
-  for at in 0..=rng.below(5) {
+  for _ in 0..=rng.below(5) {
     costs = List.filled_by(outcome_count, _ => rng.below(7) - 2)
     min_size = if rng.below(2) == 0 { 0 } else { rng.below(4) }
-    actions.push(Action { name: "action {at}", costs, min_size })
+    actions.push(Action { name: "action {rng.below(name_count)}", costs, min_size })
   }
 
   Case { examples, actions }
@@ -124,7 +125,7 @@ fn Case.shortfall(self) -> Shortfall? {
     available = left.map(cuts => @size(cuts, at)).max() else panic("some cuts are left")
     left.retain(cuts => @size(cuts, at) >= action.min_size)
     if left.is_empty() {
-      return Shortfall { action: action.name, min_size: action.min_size, available }
+      return Shortfall { position: at, action: action.name, min_size: action.min_size, available }
     }
   }
 
