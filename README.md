@@ -56,9 +56,9 @@ No score gets an unused action. Its two cuts are equal, or at either end of the 
 infinite, so save cuts in a form that can hold an infinity.
 
 `fit` fails with a `Problem`, which prints as a sentence. If the size limits can't be met, that's
-`:band_too_small`, with the first action that falls short and the most examples that it could get.
-The other cases are for bad input: `:no_actions`, `:no_examples`, `:uneven_costs`,
-`:score_not_finite` and `:unknown_outcome`.
+`:band_too_small`, with the position and name of the first action that falls short, and the most
+examples that it could get. The other cases are for bad input: `:no_actions`, `:no_examples`,
+`:uneven_costs`, `:score_not_finite` and `:unknown_outcome`. Positions count from 0.
 
 It sorts the examples, and then passes over them for each action. With ten actions, a million
 examples took 0.4 s and 150 MB, and ten million took 3.4 s and 1.3 GB.
@@ -79,9 +79,9 @@ inputs.stet define their terms.
 - Each cut has a shift to each side that has examples, and it passes just the nearest score. Its
   `moved`, `extra_cost` and `is_permitted` are those that the shifted cuts give on the examples. No
   permitted shift shows a saving.
-- Valid input is refused only if no cuts can meet its size limits. The shortfall then names the
-  first action that falls short, its minimum size, and the most examples that it could get while the
-  earlier actions get their minimums.
+- Valid input is refused only if no cuts can meet its size limits. The shortfall then gives the
+  position, name and minimum size of the first action that falls short, and the most examples that
+  it could get while the earlier actions get their minimums.
 - Bad input is always refused, for a flaw that it really has, at the position that's given.
 
 The proofs rely on the claims of Stet's standard library. They don't limit a call's time or memory,

@@ -34,7 +34,12 @@ pub fn lowest_edges(ranked: [Example], actions: [Action]) -> List<Int> fails Pro
 
     available = ranked.size - edges[band]
     if available < action.min_size {
-      fail :band_too_small(Shortfall { action: action.name, min_size: action.min_size, available })
+      fail :band_too_small(Shortfall {
+        position: band,
+        action: action.name,
+        min_size: action.min_size,
+        available,
+      })
     }
 
     prove every rival: Rival {
@@ -103,13 +108,13 @@ pub spec fn is_lowest_end(ranked: [Example], actions: [Action], end: Int) -> Boo
     }
 }
 
-// The action that's named needs more examples than lie beyond the earlier bands' lowest end.
+// The action at its position needs more examples than lie beyond the earlier bands' lowest end.
 pub spec fn runs_out(ranked: [Example], actions: [Action], shortfall: Shortfall) -> Bool {
-  shortfall.available < shortfall.min_size and any band, action in actions {
-    shortfall.action == action.name
-      and shortfall.min_size == action.min_size
-      and is_lowest_end(ranked, actions[..band], ranked.size - shortfall.available)
-  }
+  action = actions.get(shortfall.position) else return false
+  shortfall.action == action.name
+    and shortfall.min_size == action.min_size
+    and shortfall.available < shortfall.min_size
+    and is_lowest_end(ranked, actions[..shortfall.position], ranked.size - shortfall.available)
 }
 
 // The examples before the edge are below the cut, and the rest aren't.

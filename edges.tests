@@ -10,6 +10,7 @@ test "each action takes its minimum, and any examples that tie with those" {
 
 test "limits that ask for more examples than there are can't be met" {
   expect lowest_edges(scored([1.0, 2.0, 3.0]), triage(1, 3, 0)) fails :band_too_small(Shortfall {
+    position: 1,
     action: "review",
     min_size: 3,
     available: 2,
@@ -18,6 +19,6 @@ test "limits that ask for more examples than there are can't be met" {
 
 test "limits that would split a tie can't be met" {
   expect lowest_edges(scored([1.0, 2.0, 2.0, 3.0]), triage(1, 1, 2)) fails :band_too_small(
-    Shortfall { action: "reject", min_size: 2, available: 1 }
+    Shortfall { position: 2, action: "reject", min_size: 2, available: 1 }
   )
 }

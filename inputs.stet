@@ -38,8 +38,9 @@ Problem is Shown {
       :uneven_costs(at) => "action {at} doesn't have the same number of costs as action 0"
       :score_not_finite(at) => "example {at} has a score that isn't finite"
       :unknown_outcome(at) => "example {at} has an outcome that no cost is given for"
-      :band_too_small(Shortfall { action, min_size, available }) =>
-        "{action} needs a band of at least {min_size}, but can get at most {available}"
+      :band_too_small(Shortfall { position, action, min_size, available }) =>
+        "action {position} ({action}) needs a band of at least {min_size}, "
+          + "but can get at most {available}"
     }
   }
 }

@@ -29,6 +29,7 @@ test "a problem says what's wrong, and where" {
   expect "{Problem.score_not_finite(4)}" == "example 4 has a score that isn't finite"
   expect "{Problem.unknown_outcome(4)}" == "example 4 has an outcome that no cost is given for"
 
-  problem = Problem.band_too_small(Shortfall { action: "review", min_size: 5, available: 3 })
-  expect "{problem}" == "review needs a band of at least 5, but can get at most 3"
+  problem =
+    Problem.band_too_small(Shortfall { position: 1, action: "review", min_size: 5, available: 3 })
+  expect "{problem}" == "action 1 (review) needs a band of at least 5, but can get at most 3"
 }

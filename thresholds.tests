@@ -59,7 +59,7 @@ test "a shift's cost may be too large for an Int" {
 test "the largest minimum size is a shortfall like any other" {
   most = Size.largest()
   expect fit(payments(), triage(1, most, most)) fails :band_too_small(shortfall)
-    and shortfall == Shortfall { action: "review", min_size: most, available: 5 }
+    and shortfall == Shortfall { position: 1, action: "review", min_size: most, available: 5 }
 }
 
 fn refusal(actions: [Action]) -> Problem? {

@@ -15,13 +15,7 @@ pub proof fn running_out_is_a_shortfall(
   require is_permutation(ranked, examples), is_ranked(ranked), runs_out(ranked, actions, shortfall)
   claim is_shortfall(examples, actions, shortfall)
 
-  prove every band in 0..actions.size {
-    if is_lowest_end(ranked, actions[..band], ranked.size - shortfall.available) {
-      is_most_left(examples, actions[..band], shortfall.available)
-    }
-  } by {
-    lowest_end_leaves_most(examples, ranked, actions[..band], shortfall.available)
-  }
+  lowest_end_leaves_most(examples, ranked, actions[..shortfall.position], shortfall.available)
 }
 
 proof fn lowest_end_leaves_most(
