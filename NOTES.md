@@ -20,6 +20,7 @@
 5. Rounding a cut never moves one of my examples to another band.
 6. The counts and costs that I'm shown, for the table and for each shift, are the ones that I'd get
    by running my examples through those cuts.
+7. No new score gets an action that none of my examples got.
 
 ## Other rules
 - Of equally cheap tables, the one whose cuts are lowest among the examples is chosen. The order of

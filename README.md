@@ -74,6 +74,7 @@ inputs.stet define their terms.
 - The final, rounded cuts give every band at least its minimum size, and no other cuts that do so
   cost less on the examples.
 - Rounding a cut moves no example to another band.
+- No new score gets an action that none of the examples got.
 - The total cost, and each band's action, size, counts by outcome and cost, are those that the cuts
   give on the examples.
 - Each cut has a shift to each side that has examples, and it passes just the nearest score. Its
@@ -89,10 +90,10 @@ so a large enough input can still run out of memory.
 
 ## What's only tested
 
-- A cut is proved to lie in the right gap between scores. That it's the roundest number there, or
-  infinite if all the examples are on one side, is only tested, for both the table and its shifts.
-- So is the choice of the lowest among equally cheap cuts, and that the order of the examples makes
-  no difference.
+- A cut is proved to lie in the right gap between scores. That it's the roundest number there is
+  only tested, for both the table and its shifts. So is that a shift past the last example on its
+  side goes to infinity.
+- The lowest of equally cheap cuts are chosen, and the order of the examples makes no difference.
 - The wording of a `Problem` is tested by example.
 
 The first two are in tests/model.tests, which compares whole fits and shortfalls with a model that

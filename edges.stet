@@ -84,6 +84,8 @@ pub fn edge_at_or_below(ranked: [Example], from: Int) -> Int {
 pub fn cut_at(ranked: [Example], edge: Int) -> F64 {
   proved require is_ranked(ranked), is_edge(ranked, edge)
   claim parts_at(ranked, result, edge)
+  claim if edge == 0 { result == -F64.infinity() }
+  claim if 0 < edge == ranked.size { result == F64.infinity() }
 
   if edge == 0 { return -F64.infinity() }
   if edge == ranked.size { return F64.infinity() }

@@ -81,6 +81,11 @@ pub fn fit(examples: [Example], actions: [Action]) -> Fit fails Problem {
     }
   }
 
+  // No new score gets an action that none of the examples got.
+  claim every score: F64 {
+    if succeeds and result.table.band_of(score) is some(at) { result.bands[at].size > 0 }
+  }
+
   // Valid input is only refused for its size limits, and only if no cuts meet them.
   claim is_valid(examples, actions) == (succeeds or fails :band_too_small(_))
   claim every other: List<F64> {
@@ -147,6 +152,7 @@ fn cuts_at(ranked: [Example], edges: [Int]) -> List<F64> {
   proved require every at in 0..edges.size - 1 { 0 <= edges[at] <= edges[at + 1] <= ranked.size }
   proved require every edge in edges { is_edge(ranked, edge) }
   claim agree(ranked, result, edges) and are_in_order(result)
+  claim every at, cut in result { identical(cut, cut_at(ranked, edges[at + 1])) }
 
   List.filled_by(edges.size - 2, at => cut_at(ranked, edges[at + 1]))
 }
