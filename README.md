@@ -53,7 +53,8 @@ fn main() {
 | `shifts` | For each cut, a move `down` and a move `up` past the nearest score, or none if there's no example on that side. Each gives where the cut goes `to`, how many examples are `moved`, the `extra_cost`, and whether it `is_permitted` by the size limits. |
 
 No score gets an unused action. Its two cuts are equal, or at either end of the table its cut is
-infinite, so save cuts in a form that can hold an infinity.
+infinite, so save cuts in a form that can hold an infinity. Stet's JSON can, by writing it as a
+string. To read one from plain text, use `text.to_float() else text.to_inf_or_nan()`.
 
 `fit` fails with a `Problem`, which prints as a sentence. If the size limits can't be met, that's
 `:band_too_small`, with the position and name of the first action that falls short, and the most
