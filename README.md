@@ -52,6 +52,8 @@ fn main() {
 | `bands` | For each action, its `size`, `outcome_counts` and `cost`. |
 | `shifts` | For each cut, a move `down` and a move `up` past the nearest score, or none if there's no example on that side. Each gives where the cut goes `to`, how many examples are `moved`, the `extra_cost`, and whether it `is_permitted` by the size limits. |
 
+A shift takes along any other cut that's in its way, so if you make one, move those cuts too.
+
 No score gets an unused action. Its two cuts are equal, or at either end of the table its cut is
 infinite, so save cuts in a form that can hold an infinity. Stet's JSON can, by writing it as a
 string. To read one from plain text, use `text.to_float() else text.to_inf_or_nan()`.
@@ -62,12 +64,13 @@ examples that it could get. The other cases are for bad input: `:no_actions`, `:
 `:uneven_costs`, `:score_not_finite` and `:unknown_outcome`. Positions count from 0.
 
 It sorts the examples, and then passes over them for each action. With ten actions, a million
-examples took 0.4 s and 150 MB, and ten million took 3.4 s and 1.3 GB.
+examples took 0.4 s and 150 MB, and ten million took 3.4 s and 1.3 GB. Each further action adds 8
+bytes for each example, however many scores tie, so a million with 500 actions took 4 GB.
 
 ## What's proved
 
-These hold for every input. The claims are on `fit` and in lookup.stet, and rules.stet and
-inputs.stet define their terms.
+These hold for every input. The claims are on `fit`, on `cut_at` in edges.stet and in lookup.stet,
+and rules.stet and inputs.stet define their terms.
 
 - Every call finishes, and none panics.
 - Each finite score is in exactly one band, and the table looks up that one. Equal scores get the
