@@ -15,3 +15,8 @@ pub fn triage(accept: Size = 0, review: Size = 0, reject: Size = 0) -> List<Acti
     Action { name: "reject", costs: [7, 0], min_size: reject },
   ]
 }
+
+// An action of which only the size limits matter.
+pub fn limited(min_size: Size, max_size: Size? = none) -> Action {
+  Action { name: "any", costs: [0, 0], min_size, max_size }
+}

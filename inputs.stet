@@ -4,8 +4,12 @@
 pub data Example { score: F64, outcome: Int }
 
 // Taking this action on an example costs costs[example.outcome], and a gain is a negative cost. Its
-// band has to hold at least min_size examples.
-pub data Action { name: Text, costs: List<Int>, min_size: Size = 0 }
+// band has to hold at least min_size examples, and no more than max_size if it has one.
+pub data Action { name: Text, costs: List<Int>, min_size: Size = 0, max_size: Size? = none }
+
+internal fn Action.has_room_for(self, size: Int) -> Bool {
+  if @max_size is some(most) { size <= most } else { true }
+}
 
 internal fn Action.cost_on(self, examples: [Example]) -> i128 {
   proved require has_costs(self, examples)
@@ -24,11 +28,24 @@ pub type Problem =
   | score_not_finite(Int)  // This case and the next hold the position of an example.
   | unknown_outcome(Int)
   | band_too_small(Shortfall)
+  | no_size_fits(Misfit)
 
 // The first action whose minimum size can't be met. Even if the actions before it take as few
 // examples as they can, only `available` are left. Two actions may have the same name, so use
 // `position` to find this one among those that were declared.
 pub data Shortfall { position: Int, action: Text, min_size: Int, available: Int }
+
+// The first action whose limits can't be met, though it could get more than its maximum. With the
+// earlier actions within their limits, `below` is the largest size under its minimum that it could
+// get, if there is one, and `above` is the smallest over its maximum.
+pub data Misfit {
+  position: Int,
+  action: Text,
+  min_size: Int,
+  max_size: Int,
+  below: Int?,
+  above: Int,
+}
 
 Problem is Shown {
   fn text(self) -> Text {
@@ -41,6 +58,16 @@ Problem is Shown {
       :band_too_small(Shortfall { position, action, min_size, available }) =>
         "action {position} ({action}) needs a band of at least {min_size}, "
           + "but can get at most {available}"
+      :no_size_fits(Misfit { position, action, min_size, max_size, below, above }) => {
+        nearest = if below is some(size) {
+          "sizes that it can get are {size} and {above}"
+        } else {
+          "size that it can get is {above}"
+        }
+
+        "action {position} ({action}) needs a band of at least {min_size} and at most {max_size}, "
+          + "but the nearest {nearest}"
+      }
     }
   }
 }
@@ -88,7 +115,7 @@ pub spec fn is_flaw(examples: [Example], actions: [Action], problem: Problem) ->
     :score_not_finite(at) => 0 <= at < examples.size and not examples[at].score.is_finite()
     :unknown_outcome(at) => 0 <= at < examples.size
       and every action in actions { action.costs.get(examples[at].outcome) is none }
-    :band_too_small(_) => false
+    :band_too_small(_) | :no_size_fits(_) => false
   }
 }
 
@@ -96,6 +123,10 @@ pub spec fn is_ranked(examples: [Example]) -> Bool {
   every j in 0..examples.size {
     examples[j].score.is_finite() and every i in 0..j { examples[i].score <= examples[j].score }
   }
+}
+
+pub spec fn is_within(action: Action, size: Int) -> Bool {
+  action.min_size <= size and not (action.max_size is some(most) and size > most)
 }
 
 pub spec fn has_costs(action: Action, examples: [Example]) -> Bool {

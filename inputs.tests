@@ -33,3 +33,14 @@ test "a problem says what's wrong, and where" {
     Problem.band_too_small(Shortfall { position: 1, action: "review", min_size: 5, available: 3 })
   expect "{problem}" == "action 1 (review) needs a band of at least 5, but can get at most 3"
 }
+
+test "a misfit gives the action's limits, and each nearest size that there is" {
+  between = Misfit { position: 1, action: "review", min_size: 2, max_size: 3, below: 1, above: 4 }
+  limits = "action 1 (review) needs a band of at least 2 and at most 3"
+  expect "{Problem.no_size_fits(between)}"
+    == "{limits}, but the nearest sizes that it can get are 1 and 4"
+
+  only_above = Misfit { ..between, below: none }
+  expect "{Problem.no_size_fits(only_above)}"
+    == "{limits}, but the nearest size that it can get is 4"
+}

@@ -20,8 +20,10 @@ import ./rules {
 import ./search { cheapest_edges }
 import ./shifts { shifts_of }
 
+
 pub type Action = inputs.Action
 pub type Example = inputs.Example
+pub type Misfit = inputs.Misfit
 pub type Problem = inputs.Problem
 pub type Shift = shifts.Shift
 pub type Shifts = shifts.Shifts
