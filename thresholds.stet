@@ -20,7 +20,6 @@ import ./rules {
 import ./search { cheapest_edges }
 import ./shifts { shifts_of }
 
-
 pub type Action = inputs.Action
 pub type Example = inputs.Example
 pub type Misfit = inputs.Misfit
