@@ -1,6 +1,16 @@
 import ./helpers { examples_of, good, triage }
+import ./inputs { Action, Shortfall }
+import ./reach { reachable_edges }
 
 fn scored(scores: [F64]) -> List<Example> { examples_of(scores.map(score => (score, good))) }
+
+// The lowest edge that each band can reach.
+fn lowest_edges(ranked: [Example], actions: [Action]) -> List<Int> {
+  can_cut = find_edges(ranked)
+  positions = List.filled_by(can_cut.size, at => at)
+  reachable_edges(can_cut, actions)
+    .filter_map(ends => positions.find_where(at => ends.has(can_cut, at)))
+}
 
 test "each action takes its minimum, and any examples that tie with those" {
   expect lowest_edges(scored([1.0, 2.0, 3.0, 4.0]), triage(1, 0, 3)) == [0, 1, 1, 4]

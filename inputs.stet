@@ -27,6 +27,7 @@ pub type Problem =
   | uneven_costs(Int)      // The action at this position has more or fewer costs than the first.
   | score_not_finite(Int)  // This case and the next hold the position of an example.
   | unknown_outcome(Int)
+  | max_below_min(Int)  // This holds the position of an action.
   | band_too_small(Shortfall)
   | no_size_fits(Misfit)
 
@@ -55,6 +56,7 @@ Problem is Shown {
       :uneven_costs(at) => "action {at} doesn't have the same number of costs as action 0"
       :score_not_finite(at) => "example {at} has a score that isn't finite"
       :unknown_outcome(at) => "example {at} has an outcome that no cost is given for"
+      :max_below_min(at) => "action {at} has a maximum size that's below its minimum"
       :band_too_small(Shortfall { position, action, min_size, available }) =>
         "action {position} ({action}) needs a band of at least {min_size}, "
           + "but can get at most {available}"
@@ -94,6 +96,10 @@ pub fn rank(examples: [Example], actions: [Action]) -> List<Example> fails Probl
     if not (0 <= example.outcome < outcomes) { fail :unknown_outcome(at) }
   }
 
+  if actions.find_where(action => not action.has_room_for(action.min_size)) is some(at) {
+    fail :max_below_min(at)
+  }
+
   examples.sorted_by(example => example.score)
 }
 
@@ -101,6 +107,7 @@ pub spec fn is_valid(examples: [Example], actions: [Action]) -> Bool {
   actions.size > 0
     and examples.size > 0
     and (every action in actions { action.costs.size == actions[0].costs.size })
+    and (every action in actions { is_within(action, action.min_size) })
     and every example in examples {
       example.score.is_finite() and 0 <= example.outcome < actions[0].costs.size
     }
@@ -115,6 +122,8 @@ pub spec fn is_flaw(examples: [Example], actions: [Action], problem: Problem) ->
     :score_not_finite(at) => 0 <= at < examples.size and not examples[at].score.is_finite()
     :unknown_outcome(at) => 0 <= at < examples.size
       and every action in actions { action.costs.get(examples[at].outcome) is none }
+    :max_below_min(at) =>
+      actions.find_where(action => action.max_size is some(most) and most < action.min_size) == at
     :band_too_small(_) | :no_size_fits(_) => false
   }
 }

@@ -95,3 +95,22 @@ fn smallest_from(can_cut: [Bool], starts: Reach, lowest_end: Int, limit: Size) -
 
   smallest
 }
+
+// These edges part all the examples, and the first `count` bands are within their limits.
+pub spec fn meets_limits(can_cut: [Bool], actions: [Action], edges: [Int], count: Int) -> Bool {
+  edges.size == actions.size + 1
+    and edges[0] == 0
+    and edges[actions.size] == can_cut.size - 1
+    and (every edge in edges { 0 <= edge < can_cut.size and can_cut[edge] })
+    and every band, action in actions {
+      edges[band] <= edges[band + 1]
+        and if band < count { is_within(action, edges[band + 1] - edges[band]) }
+    }
+}
+
+pub spec fn is_split(can_cut: [Bool], actions: [Action], edges: [Int]) -> Bool {
+  meets_limits(can_cut, actions, edges, actions.size)
+}
+
+// Any other choice of edges. Unlike a List in code, it has no limit on its size.
+pub spec data Rival { edges: List<Int> }

@@ -1,7 +1,7 @@
 // The terms in which a fit's claims are stated. They're about the caller's own examples and any
 // cuts at all, and know nothing of sorting, edges or the search.
 
-import ./inputs { Action, Example, Shortfall, price }
+import ./inputs { Action, Example, Misfit, Shortfall, is_within, price }
 import ./lookup { are_in_order, is_in_band }
 import ./shifts { Shift, Shifts }
 
@@ -30,9 +30,14 @@ pub spec fn total_cost(examples: [Example], actions: [Action], cuts: [F64]) -> I
 }
 
 pub spec fn are_permitted(examples: [Example], actions: [Action], cuts: [F64]) -> Bool {
-  actions.size == cuts.size + 1
-    and are_in_order(cuts)
-    and every band, action in actions { band_size(examples, cuts, band) >= action.min_size }
+  satisfy(examples, actions, cuts, actions.size)
+}
+
+// The cuts make a table, whose first `count` bands are within their limits.
+pub spec fn satisfy(examples: [Example], actions: [Action], cuts: [F64], count: Int) -> Bool {
+  actions.size == cuts.size + 1 and are_in_order(cuts) and every band, action in actions {
+    if band < count { is_within(action, band_size(examples, cuts, band)) }
+  }
 }
 
 // Cut `at` is shifted past the nearest score on each side, unless that side has no examples.
@@ -103,34 +108,48 @@ pub spec fn changes_band(score: F64, before: [F64], after: [F64]) -> Bool {
 }
 
 // The action at its position needs more examples than the earlier ones can leave it. Since those
-// can all be satisfied, it's the first that falls short.
+// can all be satisfied, it's the first whose limits can't be met.
 pub spec fn is_shortfall(examples: [Example], actions: [Action], shortfall: Shortfall) -> Bool {
   action = actions.get(shortfall.position) else return false
   shortfall.action == action.name
     and shortfall.min_size == action.min_size
     and shortfall.available < shortfall.min_size
-    and is_most_left(examples, actions[..shortfall.position], shortfall.available)
+    and are_nearest(examples, actions, shortfall.position, shortfall.available, none)
 }
 
-// Of the cuts that satisfy the earlier actions, some leave this many examples over, and none leave
-// more.
-pub spec fn is_most_left(examples: [Example], earlier: [Action], count: Int) -> Bool {
-  (any choice: Choice {
-    satisfy(examples, earlier, choice.cuts)
-      and band_size(examples, choice.cuts, earlier.size) == count
-  })
-    and every choice: Choice {
-      if satisfy(examples, earlier, choice.cuts) {
-        band_size(examples, choice.cuts, earlier.size) <= count
+// The same, for an action whose limits lie between the sizes that it can get, or below them all.
+pub spec fn is_misfit(examples: [Example], actions: [Action], misfit: Misfit) -> Bool {
+  action = actions.get(misfit.position) else return false
+  misfit.action == action.name
+    and misfit.min_size == action.min_size
+    and (action.max_size is some(most) and misfit.max_size == most)
+    and (if misfit.below is some(below) { below < misfit.min_size })
+    and misfit.max_size < misfit.above
+    and are_nearest(examples, actions, misfit.position, misfit.below, misfit.above)
+}
+
+// With the earlier bands within their limits, this one can have each size that's given, and none
+// between them. If one isn't given, it can have none on that side of the other.
+pub spec fn are_nearest(
+  examples: [Example],
+  actions: [Action],
+  band: Int,
+  below: Int?,
+  above: Int?,
+) -> Bool {
+  (if below is some(size) { can_get(examples, actions, band, size) })
+    and (if above is some(size) { can_get(examples, actions, band, size) })
+    and every size: Int {
+      if can_get(examples, actions, band, size) {
+        (below is some(low) and size <= low) or (above is some(high) and high <= size)
       }
     }
 }
 
-// There's a cut above each of these actions, and each gets its minimum size.
-pub spec fn satisfy(examples: [Example], earlier: [Action], cuts: [F64]) -> Bool {
-  earlier.size == cuts.size
-    and are_in_order(cuts)
-    and every band, action in earlier { band_size(examples, cuts, band) >= action.min_size }
+pub spec fn can_get(examples: [Example], actions: [Action], band: Int, size: Int) -> Bool {
+  any choice: Choice {
+    satisfy(examples, actions, choice.cuts, band) and band_size(examples, choice.cuts, band) == size
+  }
 }
 
 // Any choice of cuts. Unlike a List in code, it has no limit on its size.

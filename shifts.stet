@@ -1,8 +1,9 @@
 // Works out what it would cost to move a cut.
 
-import ./edges { cut_at, edge_at_or_above, edge_at_or_below, is_edge, parts_at }
-import ./inputs { Action, Example, has_costs, is_ranked }
-import ./search { cost_before, is_split }
+import ./edges { cut_at, edge_at_or_above, edge_at_or_below, find_edges, is_edge, parts_at }
+import ./inputs { Action, Example, has_costs, is_ranked, is_within }
+import ./reach { is_split }
+import ./search { cost_before }
 
 // The smallest move in each direction that changes an example's action. It's none if there are no
 // examples on that side of the cut.
@@ -13,12 +14,14 @@ pub data Shift {
   to: F64,             // The cut's new value.
   moved: Int,          // How many examples get another action.
   extra_cost: i128,    // This is only negative if the move isn't permitted.
-  is_permitted: Bool,  // Whether every band still has its minimum size.
+  is_permitted: Bool,  // Whether every band is still within its size limits.
 }
 
 // Cut n lies between bands n and n + 1.
 pub fn shifts_of(ranked: [Example], actions: [Action], edges: [Int], cut: Int) -> Shifts {
-  proved require is_ranked(ranked), is_split(ranked, actions, edges), 0 <= cut < actions.size - 1
+  proved require is_ranked(ranked),
+    is_split(find_edges(ranked), actions, edges),
+    0 <= cut < actions.size - 1
   proved require every action in actions { has_costs(action, ranked) }
   claim are_moves(ranked, actions, edges, cut, result)
 
@@ -36,7 +39,9 @@ pub fn shifts_of(ranked: [Example], actions: [Action], edges: [Int], cut: Int) -
 }
 
 fn shift(ranked: [Example], actions: [Action], edges: [Int], cut: Int, new_edge: Int) -> Shift {
-  proved require is_ranked(ranked), is_split(ranked, actions, edges), 0 <= cut < actions.size - 1
+  proved require is_ranked(ranked),
+    is_split(find_edges(ranked), actions, edges),
+    0 <= cut < actions.size - 1
   proved require is_next_edge(ranked, edges[cut + 1], new_edge)
   proved require every action in actions { has_costs(action, ranked) }
   claim is_move(ranked, actions, edges, cut, new_edge, result)
@@ -53,7 +58,8 @@ fn shift(ranked: [Example], actions: [Action], edges: [Int], cut: Int, new_edge:
     to: cut_at(ranked, new_edge),
     moved: moved.size,
     extra_cost: actions[gainer].cost_on(moved) - actions[loser].cost_on(moved),
-    is_permitted: edges[loser + 1] - edges[loser] - moved.size >= actions[loser].min_size,
+    is_permitted: edges[loser + 1] - edges[loser] - moved.size >= actions[loser].min_size
+      and actions[gainer].has_room_for(edges[gainer + 1] - edges[gainer] + moved.size),
   }
 }
 
@@ -106,7 +112,8 @@ pub spec fn is_move(
           == cost_between(ranked, actions[gainer], start, end)
             - cost_between(ranked, actions[loser], start, end)
         and reported.is_permitted
-          == (edges[loser + 1] - edges[loser] - reported.moved >= actions[loser].min_size)
+          == (is_within(actions[loser], edges[loser + 1] - edges[loser] - reported.moved)
+            and is_within(actions[gainer], edges[gainer + 1] - edges[gainer] + reported.moved))
     }
 }
 

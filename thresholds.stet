@@ -5,16 +5,15 @@ pub module
 must not panic
 must terminate
 
-import ./edges { cut_at, is_edge, runs_out }
+import ./edges { cut_at, find_edges, is_edge }
 import ./inputs { has_costs, is_bounded, is_flaw, is_ranked, is_valid, price, rank }
 import ./lookup { are_in_order }
 import ./proofs/cuts {
   agree, band_agrees, is_searched, outcomes_agree, permitted_cuts_are_searched, totals_agree,
 }
 import ./proofs/shifts as shift_proofs { moves_are_shifts }
-import ./proofs/shortfall { running_out_is_a_shortfall }
 import ./rules {
-  are_outcome_counts, are_permitted, are_shifts, band_cost, band_size, is_missed_saving,
+  are_outcome_counts, are_permitted, are_shifts, band_cost, band_size, is_misfit, is_missed_saving,
   is_shortfall, total_cost,
 }
 import ./search { cheapest_edges }
@@ -39,10 +38,10 @@ pub data Fit {
 // The examples that one action gets. Of those, outcome_counts[n] have outcome n.
 pub data Band { action: Text, size: Int, outcome_counts: List<Int>, cost: i128 }
 
-// Finds the cheapest table that gives each action at least its minimum number of examples. List the
-// actions from the lowest scores to the highest. The examples may be in any order.
+// Finds the cheapest table that keeps each action's band within its size limits. List the actions
+// from the lowest scores to the highest. The examples may be in any order.
 pub fn fit(examples: [Example], actions: [Action]) -> Fit fails Problem {
-  // The table has the declared actions in their order, and no band is too small.
+  // The table has the declared actions in their order, and no band is too small or too large.
   claim if succeeds { result.table.actions == actions.map(action => action.name) }
   claim if succeeds { are_permitted(examples, actions, result.table.cuts) }
 
@@ -88,25 +87,21 @@ pub fn fit(examples: [Example], actions: [Action]) -> Fit fails Problem {
   }
 
   // Valid input is only refused for its size limits, and only if no cuts meet them.
-  claim is_valid(examples, actions) == (succeeds or fails :band_too_small(_))
+  claim is_valid(examples, actions) == (succeeds or fails :band_too_small(_) | :no_size_fits(_))
   claim every other: List<F64> {
-    if fails :band_too_small(_) { not are_permitted(examples, actions, other) }
+    if fails :band_too_small(_) | :no_size_fits(_) { not are_permitted(examples, actions, other) }
   }
 
-  // A shortfall names the first action that can't get its minimum, and the most that it could get.
+  // A refusal names the first action whose limits can't be met, and the nearest sizes it could get.
   claim if fails :band_too_small(reported) { is_shortfall(examples, actions, reported) }
+  claim if fails :no_size_fits(reported) { is_misfit(examples, actions, reported) }
 
   // Any other problem points at something that's wrong with the input.
   claim if fails problem {
-    problem is :band_too_small(_) or is_flaw(examples, actions, problem)
+    problem is :band_too_small(_) | :no_size_fits(_) or is_flaw(examples, actions, problem)
   }
 
   ranked = rank(examples, actions)
-  prove every reported: Shortfall {
-    if runs_out(ranked, actions, reported) { is_shortfall(examples, actions, reported) }
-  } by {
-    running_out_is_a_shortfall(examples, ranked, actions, reported)
-  }
 
   // Searching the edges leaves out no permitted cuts.
   prove every other: List<F64> {
@@ -117,7 +112,7 @@ pub fn fit(examples: [Example], actions: [Action]) -> Fit fails Problem {
     permitted_cuts_are_searched(examples, ranked, actions, other)
   }
 
-  edges = cheapest_edges(ranked, actions)
+  edges = cheapest_edges(ranked, find_edges(ranked), actions)
   cuts = cuts_at(ranked, edges)
   bands = List.filled_by(actions.size, at => tally(ranked[edges[at]..edges[at + 1]], actions[at]))
 

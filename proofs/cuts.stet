@@ -1,11 +1,12 @@
 // Why the cheapest edges give the cheapest cuts. Any cuts that are in order part the ranked
 // examples at some edges, and the two then have the same band sizes and costs.
 
-import ../edges { Rival, is_edge, parts_at }
+import ../edges { find_edges, is_edge, parts_at }
 import ../inputs { Action, Example, is_ranked, price }
 import ../lookup { are_in_order, is_in_band }
+import ../reach { Rival, is_split }
 import ../rules { are_outcome_counts, are_permitted, band_cost, band_size, total_cost }
-import ../search { cost_before, cost_of_bands, is_split }
+import ../search { cost_before, cost_of_bands }
 
 pub spec fn agree(ranked: [Example], cuts: [F64], edges: [Int]) -> Bool {
   edges.size == cuts.size + 2
@@ -153,7 +154,7 @@ pub proof fn totals_agree(
 // Some edges that the search considers have this cost.
 pub spec fn is_searched(ranked: [Example], actions: [Action], cost: Int) -> Bool {
   any rival: Rival {
-    is_split(ranked, actions, rival.edges)
+    is_split(find_edges(ranked), actions, rival.edges)
       and cost == cost_of_bands(ranked, actions, rival.edges, actions.size)
   }
 }

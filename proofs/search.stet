@@ -15,15 +15,6 @@ spec fn cost_through(
   earlier[start] + cost_before(ranked, action, end) - cost_before(ranked, action, start)
 }
 
-// Each end from lowest_end on has a start that makes a permitted band.
-spec fn are_starts(ranked: [Example], action: Action, starts: [Int], lowest_start: Int) -> Bool {
-  starts.size == ranked.size + 1 and every end, start in starts {
-    if lowest_start + action.min_size <= end {
-      0 <= lowest_start <= start <= end - action.min_size and is_edge(ranked, start)
-    }
-  }
-}
-
 // The cost of the bands that are found by following the starts back from an end.
 spec fn traced_cost(ranked: [Example], actions: [Action], starts: [List<Int>], end: Int) -> Int {
   action = actions.get(starts.size) else return 0
@@ -53,29 +44,6 @@ proof fn trace_has_its_cost(
 
   if count > 0 {
     trace_has_its_cost(ranked, actions, starts, edges, count - 1)
-  }
-}
-
-proof fn trace_stays_above(
-  ranked: [Example],
-  actions: [Action],
-  starts: [List<Int>],
-  lowest: [Int],
-  edges: [Int],
-  band: Int,
-) {
-  require is_trace(starts, edges), actions.size == starts.size + 1, 1 <= band <= actions.size
-  require meets_limits(ranked, actions, lowest), edges[actions.size] == ranked.size
-  require every at in 0..starts.size {
-    are_starts(ranked, actions[at + 1], starts[at], lowest[at + 1])
-  }
-
-  decreases actions.size - band
-  claim lowest[band] <= edges[band] <= ranked.size and is_edge(ranked, edges[band])
-  claim if band < actions.size { edges[band] + actions[band].min_size <= edges[band + 1] }
-
-  if band < actions.size {
-    trace_stays_above(ranked, actions, starts, lowest, edges, band + 1)
   }
 }
 

@@ -1,11 +1,12 @@
 // Why a shift's figures are those of the shifted cuts. Moving an edge to the next one takes a run
 // of equal scores from one band to another. Any bands between those two are empty, and stay so.
 
-import ../edges { is_edge, parts_at }
+import ../edges { find_edges, is_edge, parts_at }
 import ../inputs { Action, Example, is_ranked }
 import ../lookup { are_in_order, is_in_band }
 import ../rules { are_permitted, are_shifts, changes_band, has_one_score, is_shift, shifted }
-import ../search { cost_of_bands, is_split }
+import ../reach { is_split }
+import ../search { cost_of_bands }
 import ../shifts { Shift, Shifts, are_moves, cost_between, is_move }
 import ./cuts { agree, count_is_in_slice, sizes_agree, totals_agree }
 
@@ -18,7 +19,9 @@ pub proof fn moves_are_shifts(
   at: Int,
   reported: Shifts,
 ) {
-  require is_permutation(ranked, examples), is_ranked(ranked), is_split(ranked, actions, edges)
+  require is_permutation(ranked, examples),
+    is_ranked(ranked),
+    is_split(find_edges(ranked), actions, edges)
   require agree(ranked, cuts, edges), are_in_order(cuts), 0 <= at < cuts.size
   require are_moves(ranked, actions, edges, at, reported)
   claim are_shifts(examples, actions, cuts, at, reported)
@@ -109,7 +112,9 @@ proof fn move_is_shift(
   new_edge: Int,
   shift: Shift,
 ) {
-  require is_permutation(ranked, examples), is_ranked(ranked), is_split(ranked, actions, edges)
+  require is_permutation(ranked, examples),
+    is_ranked(ranked),
+    is_split(find_edges(ranked), actions, edges)
   require agree(ranked, cuts, edges), are_in_order(cuts), 0 <= at < cuts.size
   require is_move(ranked, actions, edges, at, new_edge, shift)
   claim is_shift(examples, actions, cuts, at, shift)
@@ -234,7 +239,9 @@ proof fn transfer_is_permitted(
   new_edges: [Int],
   transfer: Transfer,
 ) {
-  require is_permutation(ranked, examples), is_ranked(ranked), is_split(ranked, actions, edges)
+  require is_permutation(ranked, examples),
+    is_ranked(ranked),
+    is_split(find_edges(ranked), actions, edges)
   require edges_follow(transfer, edges, new_edges),
     agree(ranked, new_cuts, new_edges),
     are_in_order(new_cuts)

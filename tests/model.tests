@@ -1,7 +1,7 @@
 // Compares the package with a model that tries every set of cuts, and shares none of its code.
 
 import random
-import thresholds { Action, Band, Example, Shift, Shortfall, fit }
+import thresholds { Action, Band, Example, Misfit, Problem, Shift, Shortfall, fit }
 
 // Each case draws its scores from this many. With so few, they often tie.
 const score_count = 7
@@ -54,10 +54,12 @@ fn random_case(edit rng: random.Rng) -> Case {
     })
   }
 
+  has_maximums = rng.below(2) == 0
   for _ in 0..=rng.below(5) {
     costs = List.filled_by(outcome_count, _ => rng.below(7) - 2)
     min_size = if rng.below(2) == 0 { 0 } else { rng.below(4) }
-    actions.push(Action { name: "action {rng.below(name_count)}", costs, min_size })
+    max_size: Size? = if has_maximums and rng.below(3) > 0 { min_size + rng.below(6) } else { none }
+    actions.push(Action { name: "action {rng.below(name_count)}", costs, min_size, max_size })
   }
 
   Case { examples, actions }
@@ -65,7 +67,7 @@ fn random_case(edit rng: random.Rng) -> Case {
 
 fn random_cases(seed: u64) -> List<Case> {
   var rng = random.new(seed)
-  List.filled_by(20, _ => random_case(edit rng))
+  List.filled_by(40, _ => random_case(edit rng))
 }
 
 fn Case.scores(self) -> List<F64> { @examples.map(example => example.score) }
@@ -114,19 +116,40 @@ fn Case.size(self, cuts: [F64], band: Int) -> Int {
   @examples.count(example => band_of(cuts, example) == band)
 }
 
-fn Case.permits(self, cuts: [F64]) -> Bool {
-  every at, action in @actions { @size(cuts, at) >= action.min_size }
+fn is_too_large(action: Action, size: Int) -> Bool { action.max_size is some(most) and size > most }
+
+fn suits(action: Action, size: Int) -> Bool {
+  size >= action.min_size and not is_too_large(action, size)
 }
 
-// Strikes out the cuts that miss each action's limit in turn, until none would be left.
-fn Case.shortfall(self) -> Shortfall? {
+fn Case.permits(self, cuts: [F64]) -> Bool {
+  every at, action in @actions { suits(action, @size(cuts, at)) }
+}
+
+// Strikes out the cuts that miss each action's limits in turn, until none would be left.
+fn Case.refusal(self) -> Problem? {
   var left = @all_cuts()
-  for at, action in @actions {
-    available = left.map(cuts => @size(cuts, at)).max() else panic("some cuts are left")
-    left.retain(cuts => @size(cuts, at) >= action.min_size)
-    if left.is_empty() {
-      return Shortfall { position: at, action: action.name, min_size: action.min_size, available }
+  for position, action in @actions {
+    sizes = left.map(cuts => @size(cuts, position))
+    left.retain(cuts => suits(action, @size(cuts, position)))
+    if not left.is_empty() { continue }
+
+    min_size = action.min_size
+    below = sizes.filter(size => size < min_size).max()
+    if sizes.filter(size => is_too_large(action, size)).min() is some(above) {
+      max_size = action.max_size else panic("a size is too large")
+      return :no_size_fits(Misfit {
+        position,
+        action: action.name,
+        min_size,
+        max_size,
+        below,
+        above,
+      })
     }
+
+    available = below else panic("some cuts were left")
+    return :band_too_small(Shortfall { position, action: action.name, min_size, available })
   }
 
   none
@@ -136,8 +159,7 @@ test "a fit has the lowest of the cheapest permitted cuts, if any are permitted"
   for case in random_cases(seed) {
     permitted = case.all_cuts().filter(cuts => case.permits(cuts))
     if permitted.is_empty() {
-      expect fit(case.examples, case.actions) fails :band_too_small(shortfall)
-        and shortfall == case.shortfall()
+      expect fit(case.examples, case.actions) fails problem and problem == case.refusal()
       continue
     }
 
@@ -154,7 +176,10 @@ test "a fit has the lowest of the cheapest permitted cuts, if any are permitted"
 
 test "the order of the examples makes no difference" (seed: u64) {
   for case in random_cases(seed) {
-    fitted = fit(case.examples, case.actions) catch :band_too_small(_) { continue }
+    fitted = fit(case.examples, case.actions) catch :band_too_small(_) | :no_size_fits(_) {
+      continue
+    }
+
     expect fit(case.examples.reversed(), case.actions) == fitted
   }
 }
@@ -180,7 +205,10 @@ fn Case.check_shift(self, cuts: [F64], at: Int, reported: Shift?, nearest: F64?)
 
 test "each shift does what it says" (seed: u64) {
   for case in random_cases(seed) {
-    fitted = fit(case.examples, case.actions) catch :band_too_small(_) { continue }
+    fitted = fit(case.examples, case.actions) catch :band_too_small(_) | :no_size_fits(_) {
+      continue
+    }
+
     cuts = fitted.table.cuts
     expect fitted.shifts.size == cuts.size
     for at, shifts in fitted.shifts {
@@ -232,7 +260,10 @@ fn Case.rounded(self, cut: F64) -> F64 {
 
 test "the table's cuts and the shifts' are the roundest in their gaps" (seed: u64) {
   for case in random_cases(seed) {
-    fitted = fit(case.examples, case.actions) catch :band_too_small(_) { continue }
+    fitted = fit(case.examples, case.actions) catch :band_too_small(_) | :no_size_fits(_) {
+      continue
+    }
+
     lower = fitted.shifts.filter_map(shifts => shifts.down?.to)
     higher = fitted.shifts.filter_map(shifts => shifts.up?.to)
 
