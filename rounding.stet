@@ -41,6 +41,16 @@ pub fn roundest_between(low: F64, high: F64) -> F64 {
   high
 }
 
+// Divides a number, as it's printed, by 10^place and rounds down. Returns none if the number isn't
+// finite, or the answer would have more than max_digits digits.
+pub fn whole_units(number: F64, place: Int) -> Int? {
+  require -exponent_limit <= place <= exponent_limit
+  claim if result is some(units) { -digits_limit < units < digits_limit }
+
+  printed = try printed_in_full(number)
+  if printed.exponent <= place { printed.whole_units(place) } else { none }
+}
+
 // Pads the digits with zeros until there are max_digits of them. Any coarser unit is then reached
 // by dividing, which can't overflow. Returns none if the number isn't finite.
 fn printed_in_full(number: F64) -> Printed? {
