@@ -2,37 +2,47 @@
 // ranked[edges[i]..edges[i + 1]].
 
 import ./inputs { Example, is_ranked }
+import ./reach { has_ends }
 import ./rounding { roundest_between }
-
-// An edge never falls between two equal scores.
-pub fn is_edge(ranked: [Example], at: Int) -> Bool {
-  at == 0 or at == ranked.size or (0 < at < ranked.size and ranked[at - 1].score < ranked[at].score)
-}
+import ./steps { holds_multiple, is_on_step, middle_multiple, multiple_between }
 
 // Says for each position whether it's an edge.
-pub fn find_edges(ranked: [Example]) -> List<Bool> {
-  List.filled_by(ranked.size + 1, at => is_edge(ranked, at))
-}
+pub fn find_edges(ranked: [Example], step: F64?) -> List<Bool> {
+  claim are_edges(ranked, step, result)
 
-pub fn edge_at_or_above(ranked: [Example], from: Int) -> Int {
-  require 0 <= from <= ranked.size
-  claim from <= result <= ranked.size and is_edge(ranked, result)
-  claim every at in from..result { not is_edge(ranked, at) }
-
-  for at in from..ranked.size {
-    if is_edge(ranked, at) { return at }
+  var can_cut = List.filled(ranked.size + 1, true)
+  for at in 1..ranked.size {
+    can_cut[at] = can_part(ranked[at - 1].score, ranked[at].score, step)
   }
 
-  ranked.size
+  can_cut
 }
 
-pub fn edge_at_or_below(ranked: [Example], from: Int) -> Int {
-  require 0 <= from <= ranked.size
-  claim 0 <= result <= from and is_edge(ranked, result)
-  claim every at in result + 1..from + 1 { not is_edge(ranked, at) }
+fn can_part(low: F64, high: F64, step: F64?) -> Bool {
+  claim result == holds_cut(low, high, step)
+
+  low < high and not (step is some(size) and middle_multiple(low, high, size) is none)
+}
+
+pub fn edge_at_or_above(can_cut: [Bool], from: Int) -> Int {
+  proved require has_ends(can_cut), 0 <= from < can_cut.size
+  claim from <= result < can_cut.size and can_cut[result]
+  claim every at in from..result { not can_cut[at] }
+
+  for at in from..can_cut.size - 1 {
+    if can_cut[at] { return at }
+  }
+
+  can_cut.size - 1
+}
+
+pub fn edge_at_or_below(can_cut: [Bool], from: Int) -> Int {
+  proved require has_ends(can_cut), 0 <= from < can_cut.size
+  claim 0 <= result <= from and can_cut[result]
+  claim every at in result + 1..from + 1 { not can_cut[at] }
 
   for at in reverse 1..from + 1 {
-    if is_edge(ranked, at) { return at }
+    if can_cut[at] { return at }
   }
 
   0
@@ -40,15 +50,33 @@ pub fn edge_at_or_below(ranked: [Example], from: Int) -> Int {
 
 // Returns a cut that parts the examples at an edge. If they're all on one side, the cut is
 // infinite, so that no new score gets an action that none of the examples got.
-pub fn cut_at(ranked: [Example], edge: Int) -> F64 {
-  proved require is_ranked(ranked), is_edge(ranked, edge)
-  claim parts_at(ranked, result, edge)
+pub fn cut_at(ranked: [Example], step: F64?, edge: Int) -> F64 {
+  proved require is_ranked(ranked), is_edge(ranked, step, edge)
+  claim parts_at(ranked, result, edge) and is_on_step(result, step)
   claim if edge == 0 { result == -F64.infinity() }
   claim if 0 < edge == ranked.size { result == F64.infinity() }
 
   if edge == 0 { return -F64.infinity() }
   if edge == ranked.size { return F64.infinity() }
-  roundest_between(ranked[edge - 1].score, ranked[edge].score)
+  (low, high) = (ranked[edge - 1].score, ranked[edge].score)
+  size = step else return roundest_between(low, high)
+  multiple_between(low, high, size) else never
+}
+
+pub spec fn are_edges(ranked: [Example], step: F64?, can_cut: [Bool]) -> Bool {
+  can_cut.size == ranked.size + 1
+    and every at in 0..can_cut.size { can_cut[at] == is_edge(ranked, step, at) }
+}
+
+pub spec fn is_edge(ranked: [Example], step: F64?, at: Int) -> Bool {
+  at == 0
+    or at == ranked.size
+    or (0 < at < ranked.size and holds_cut(ranked[at - 1].score, ranked[at].score, step))
+}
+
+// An edge never falls between two equal scores, or two with no multiple of the step to part them.
+pub spec fn holds_cut(low: F64, high: F64, step: F64?) -> Bool {
+  low < high and if step is some(size) { holds_multiple(low, high, size) }
 }
 
 // The examples before the edge are below the cut, and the rest aren't.

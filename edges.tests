@@ -6,7 +6,7 @@ fn scored(scores: [F64]) -> List<Example> { examples_of(scores.map(score => (sco
 
 // The lowest edge that each band can reach.
 fn lowest_edges(ranked: [Example], actions: [Action]) -> List<Int> {
-  can_cut = find_edges(ranked)
+  can_cut = find_edges(ranked, none)
   positions = List.filled_by(can_cut.size, at => at)
   reachable_edges(can_cut, actions)
     .filter_map(ends => positions.find_where(at => ends.has(can_cut, at)))

@@ -1,5 +1,7 @@
 // What a caller supplies, and the reasons that it may be refused.
 
+import ./steps { is_countable, is_exact }
+
 // A past score and its true result. Outcomes are numbered from 0, in any way that the caller likes.
 pub data Example { score: F64, outcome: Int }
 
@@ -28,6 +30,8 @@ pub type Problem =
   | score_not_finite(Int)  // This case and the next hold the position of an example.
   | unknown_outcome(Int)
   | max_below_min(Int)  // This holds the position of an action.
+  | step_out_of_range
+  | step_too_fine
   | band_too_small(Shortfall)
   | no_size_fits(Misfit)
 
@@ -57,6 +61,10 @@ Problem is Shown {
       :score_not_finite(at) => "example {at} has a score that isn't finite"
       :unknown_outcome(at) => "example {at} has an outcome that no cost is given for"
       :max_below_min(at) => "action {at} has a maximum size that's below its minimum"
+      :step_out_of_range => "the step isn't a number from 1e-15 to 1e15"
+      :step_too_fine =>
+        "the step is too fine to be exact: it or a score is 10^15 or more units from 0, "
+          + "where a unit is the place of the step's last nonzero digit"
       :band_too_small(Shortfall { position, action, min_size, available }) =>
         "action {position} ({action}) needs a band of at least {min_size}, "
           + "but can get at most {available}"
@@ -75,12 +83,13 @@ Problem is Shown {
 }
 
 // Checks the input, and returns the examples from the lowest score to the highest.
-pub fn rank(examples: [Example], actions: [Action]) -> List<Example> fails Problem {
-  claim succeeds == is_valid(examples, actions)
-  claim never (fails :band_too_small(_))
-  claim if fails problem { is_flaw(examples, actions, problem) }
+pub fn rank(examples: [Example], actions: [Action], step: F64? = none) -> List<Example>
+    fails Problem {
+  claim succeeds == is_valid(examples, actions, step)
+  claim never (fails :band_too_small(_) | :no_size_fits(_))
+  claim if fails problem { is_flaw(examples, actions, step, problem) }
   claim if succeeds { is_permutation(result, examples) and is_ranked(result) }
-  claim if succeeds { is_valid(result, actions) }
+  claim if succeeds { is_valid(result, actions, step) }
 
   first = actions.first() else fail :no_actions
   if examples.is_empty() { fail :no_examples }
@@ -100,21 +109,29 @@ pub fn rank(examples: [Example], actions: [Action]) -> List<Example> fails Probl
     fail :max_below_min(at)
   }
 
+  if step is some(size) {
+    if not (1e-15 <= size <= 1e15) { fail :step_out_of_range }
+    if not (is_exact(size, size) and examples.all(example => is_exact(example.score, size))) {
+      fail :step_too_fine
+    }
+  }
+
   examples.sorted_by(example => example.score)
 }
 
-pub spec fn is_valid(examples: [Example], actions: [Action]) -> Bool {
+pub spec fn is_valid(examples: [Example], actions: [Action], step: F64?) -> Bool {
   actions.size > 0
     and examples.size > 0
     and (every action in actions { action.costs.size == actions[0].costs.size })
     and (every action in actions { is_within(action, action.min_size) })
+    and (if step is some(size) { is_in_range(size) and not is_too_fine(examples, size) })
     and every example in examples {
       example.score.is_finite() and 0 <= example.outcome < actions[0].costs.size
     }
 }
 
 // The input really has this flaw, at the position that's given.
-pub spec fn is_flaw(examples: [Example], actions: [Action], problem: Problem) -> Bool {
+pub spec fn is_flaw(examples: [Example], actions: [Action], step: F64?, problem: Problem) -> Bool {
   match problem {
     :no_actions => actions.size == 0
     :no_examples => examples.size == 0
@@ -124,8 +141,16 @@ pub spec fn is_flaw(examples: [Example], actions: [Action], problem: Problem) ->
       and every action in actions { action.costs.get(examples[at].outcome) is none }
     :max_below_min(at) =>
       actions.find_where(action => action.max_size is some(most) and most < action.min_size) == at
+    :step_out_of_range => step is some(size) and not is_in_range(size)
+    :step_too_fine => step is some(size) and is_in_range(size) and is_too_fine(examples, size)
     :band_too_small(_) | :no_size_fits(_) => false
   }
+}
+
+pub spec fn is_in_range(step: F64) -> Bool { 1e-15 <= step <= 1e15 }
+
+pub spec fn is_too_fine(examples: [Example], step: F64) -> Bool {
+  not is_countable(step, step) or any example in examples { not is_countable(example.score, step) }
 }
 
 pub spec fn is_ranked(examples: [Example]) -> Bool {

@@ -96,6 +96,11 @@ fn smallest_from(can_cut: [Bool], starts: Reach, lowest_end: Int, limit: Size) -
   smallest
 }
 
+// A band may always begin before the first example, and end after the last.
+pub spec fn has_ends(can_cut: [Bool]) -> Bool {
+  can_cut.size > 0 and can_cut[0] and can_cut[can_cut.size - 1]
+}
+
 // These edges part all the examples, and the first `count` bands are within their limits.
 pub spec fn meets_limits(can_cut: [Bool], actions: [Action], edges: [Int], count: Int) -> Bool {
   edges.size == actions.size + 1

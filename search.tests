@@ -7,7 +7,7 @@ fn in_order(outcomes: [Int]) -> List<Example> {
 }
 
 fn cheapest(ranked: [Example], actions: [Action]) -> List<Int> {
-  cheapest_edges(ranked, find_edges(ranked), actions)
+  cheapest_edges(ranked, find_edges(ranked, none), actions)
 }
 
 const mixed_middle = [good, good, bad, good, bad, bad]

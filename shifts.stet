@@ -1,15 +1,16 @@
 // Works out what it would cost to move a cut.
 
-import ./edges { cut_at, edge_at_or_above, edge_at_or_below, find_edges, is_edge, parts_at }
+import ./edges { are_edges, cut_at, edge_at_or_above, edge_at_or_below, parts_at }
 import ./inputs { Action, Example, has_costs, is_ranked, is_within }
 import ./reach { is_split }
 import ./search { cost_before }
+import ./steps { is_on_step }
 
 // The smallest move in each direction that changes an example's action. It's none if there are no
 // examples on that side of the cut.
 pub data Shifts { down: Shift?, up: Shift? }
 
-// A move of one cut past the nearest score. Any cut that's in its way goes along with it.
+// A move of one cut to the next gap that can hold one. Any cut that's in its way goes along too.
 pub data Shift {
   to: F64,             // The cut's new value.
   moved: Int,          // How many examples get another action.
@@ -18,33 +19,52 @@ pub data Shift {
 }
 
 // Cut n lies between bands n and n + 1.
-pub fn shifts_of(ranked: [Example], actions: [Action], edges: [Int], cut: Int) -> Shifts {
+pub fn shifts_of(
+  ranked: [Example],
+  step: F64?,
+  can_cut: [Bool],
+  actions: [Action],
+  edges: [Int],
+  cut: Int,
+) -> Shifts {
   proved require is_ranked(ranked),
-    is_split(find_edges(ranked), actions, edges),
+    are_edges(ranked, step, can_cut),
+    is_split(can_cut, actions, edges),
     0 <= cut < actions.size - 1
   proved require every action in actions { has_costs(action, ranked) }
-  claim are_moves(ranked, actions, edges, cut, result)
+  claim are_moves(ranked, step, can_cut, actions, edges, cut, result)
 
   edge = edges[cut + 1]
   var shifts = Shifts { down: none, up: none }
   if edge > 0 {
-    shifts.down = shift(ranked, actions, edges, cut, edge_at_or_below(ranked, edge - 1))
+    shifts.down =
+      shift(ranked, step, can_cut, actions, edges, cut, edge_at_or_below(can_cut, edge - 1))
   }
 
   if edge < ranked.size {
-    shifts.up = shift(ranked, actions, edges, cut, edge_at_or_above(ranked, edge + 1))
+    shifts.up =
+      shift(ranked, step, can_cut, actions, edges, cut, edge_at_or_above(can_cut, edge + 1))
   }
 
   shifts
 }
 
-fn shift(ranked: [Example], actions: [Action], edges: [Int], cut: Int, new_edge: Int) -> Shift {
+fn shift(
+  ranked: [Example],
+  step: F64?,
+  can_cut: [Bool],
+  actions: [Action],
+  edges: [Int],
+  cut: Int,
+  new_edge: Int,
+) -> Shift {
   proved require is_ranked(ranked),
-    is_split(find_edges(ranked), actions, edges),
+    are_edges(ranked, step, can_cut),
+    is_split(can_cut, actions, edges),
     0 <= cut < actions.size - 1
-  proved require is_next_edge(ranked, edges[cut + 1], new_edge)
+  proved require is_next_edge(can_cut, edges[cut + 1], new_edge)
   proved require every action in actions { has_costs(action, ranked) }
-  claim is_move(ranked, actions, edges, cut, new_edge, result)
+  claim is_move(ranked, step, can_cut, actions, edges, cut, new_edge, result)
 
   edge = edges[cut + 1]
   first_moved = min(edge, new_edge)
@@ -55,7 +75,7 @@ fn shift(ranked: [Example], actions: [Action], edges: [Int], cut: Int, new_edge:
   gainer = if new_edge < edge { cut + 1 } else { cut }
 
   Shift {
-    to: cut_at(ranked, new_edge),
+    to: cut_at(ranked, step, new_edge),
     moved: moved.size,
     extra_cost: actions[gainer].cost_on(moved) - actions[loser].cost_on(moved),
     is_permitted: edges[loser + 1] - edges[loser] - moved.size >= actions[loser].min_size
@@ -66,6 +86,8 @@ fn shift(ranked: [Example], actions: [Action], edges: [Int], cut: Int, new_edge:
 // The cut's edge moves to the next one on each side that has any examples.
 pub spec fn are_moves(
   ranked: [Example],
+  step: F64?,
+  can_cut: [Bool],
   actions: [Action],
   edges: [Int],
   cut: Int,
@@ -75,13 +97,13 @@ pub spec fn are_moves(
 
   edge = edges[cut + 1]
   is_down_right = if shifts.down is some(down) {
-    is_move(ranked, actions, edges, cut, edge - down.moved, down)
+    is_move(ranked, step, can_cut, actions, edges, cut, edge - down.moved, down)
   } else {
     edge == 0
   }
 
   is_up_right = if shifts.up is some(up) {
-    is_move(ranked, actions, edges, cut, edge + up.moved, up)
+    is_move(ranked, step, can_cut, actions, edges, cut, edge + up.moved, up)
   } else {
     edge == ranked.size
   }
@@ -92,6 +114,8 @@ pub spec fn are_moves(
 // The examples between the cut's edge and the new one leave the band that they were in.
 pub spec fn is_move(
   ranked: [Example],
+  step: F64?,
+  can_cut: [Bool],
   actions: [Action],
   edges: [Int],
   cut: Int,
@@ -103,8 +127,9 @@ pub spec fn is_move(
   edge = edges[cut + 1]
   (start, end) = (min(edge, new_edge), max(edge, new_edge))
   gainer = if new_edge < edge { cut + 1 } else { cut }
-  is_next_edge(ranked, edge, new_edge)
+  is_next_edge(can_cut, edge, new_edge)
     and parts_at(ranked, reported.to, new_edge)
+    and is_on_step(reported.to, step)
     and reported.moved == end - start
     and any loser in 0..actions.size {
       edges[loser] <= start < edges[loser + 1]
@@ -118,10 +143,10 @@ pub spec fn is_move(
 }
 
 // There's no other edge between the two.
-spec fn is_next_edge(ranked: [Example], edge: Int, next: Int) -> Bool {
-  0 <= min(edge, next) < max(edge, next) <= ranked.size
-    and is_edge(ranked, next)
-    and every at in min(edge, next) + 1..max(edge, next) { not is_edge(ranked, at) }
+spec fn is_next_edge(can_cut: [Bool], edge: Int, next: Int) -> Bool {
+  0 <= min(edge, next) < max(edge, next) < can_cut.size
+    and can_cut[next]
+    and every at in min(edge, next) + 1..max(edge, next) { not can_cut[at] }
 }
 
 pub spec fn cost_between(ranked: [Example], action: Action, start: Int, end: Int) -> Int {

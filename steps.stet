@@ -63,6 +63,10 @@ pub spec fn is_countable(number: F64, step: F64) -> Bool {
   digits.abs() < 10.power(max(15 + place - exponent, 0))
 }
 
+pub spec fn is_on_step(cut: F64, step: F64?) -> Bool {
+  if step is some(size) and cut.is_finite() { is_multiple(cut, size) } else { true }
+}
+
 // The number prints as a whole multiple of the step. Printed digits never end in 0, so one whose
 // last digit is in a lower place than the step's can't be.
 pub spec fn is_multiple(number: F64, step: F64) -> Bool {

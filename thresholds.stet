@@ -14,7 +14,7 @@ import ./proofs/cuts {
 import ./proofs/shifts as shift_proofs { moves_are_shifts }
 import ./rules {
   are_outcome_counts, are_permitted, are_shifts, band_cost, band_size, is_misfit, is_missed_saving,
-  is_shortfall, total_cost,
+  is_shortfall, misses_no_multiple, total_cost,
 }
 import ./search { cheapest_edges }
 import ./shifts { shifts_of }
@@ -39,15 +39,19 @@ pub data Fit {
 pub data Band { action: Text, size: Int, outcome_counts: List<Int>, cost: i128 }
 
 // Finds the cheapest table that keeps each action's band within its size limits. List the actions
-// from the lowest scores to the highest. The examples may be in any order.
-pub fn fit(examples: [Example], actions: [Action]) -> Fit fails Problem {
-  // The table has the declared actions in their order, and no band is too small or too large.
+// from the lowest scores to the highest. The examples may be in any order. With a step, every
+// finite cut is a whole multiple of it.
+pub fn fit(examples: [Example], actions: [Action], step: F64? = none) -> Fit fails Problem {
+  // The table has the declared actions in their order, no band is too small or too large, and every
+  // finite cut is on the step.
   claim if succeeds { result.table.actions == actions.map(action => action.name) }
-  claim if succeeds { are_permitted(examples, actions, result.table.cuts) }
+  claim if succeeds { are_permitted(examples, actions, step, result.table.cuts) }
 
   // No other permitted cuts cost less.
   claim every other: List<F64> {
-    if succeeds and are_permitted(examples, actions, other) {
+    if succeeds
+        and misses_no_multiple(examples, step)
+        and are_permitted(examples, actions, step, other) {
       result.cost <= total_cost(examples, actions, other)
     }
   }
@@ -67,10 +71,10 @@ pub fn fit(examples: [Example], actions: [Action]) -> Fit fails Problem {
     }
   }
 
-  // So are each shift's, with its cut moved past the nearest score.
+  // So are each shift's, with its cut moved to the next gap that can hold one.
   claim if succeeds {
     result.shifts.size == result.table.cuts.size and every at, reported in result.shifts {
-      are_shifts(examples, actions, result.table.cuts, at, reported)
+      are_shifts(examples, actions, step, result.table.cuts, at, reported)
     }
   }
 
@@ -87,33 +91,37 @@ pub fn fit(examples: [Example], actions: [Action]) -> Fit fails Problem {
   }
 
   // Valid input is only refused for its size limits, and only if no cuts meet them.
-  claim is_valid(examples, actions) == (succeeds or fails :band_too_small(_) | :no_size_fits(_))
+  claim is_valid(examples, actions, step)
+    == (succeeds or fails :band_too_small(_) | :no_size_fits(_))
   claim every other: List<F64> {
-    if fails :band_too_small(_) | :no_size_fits(_) { not are_permitted(examples, actions, other) }
+    if misses_no_multiple(examples, step) and fails :band_too_small(_) | :no_size_fits(_) {
+      not are_permitted(examples, actions, step, other)
+    }
   }
 
   // A refusal names the first action whose limits can't be met, and the nearest sizes it could get.
-  claim if fails :band_too_small(reported) { is_shortfall(examples, actions, reported) }
-  claim if fails :no_size_fits(reported) { is_misfit(examples, actions, reported) }
+  claim if fails :band_too_small(reported) { is_shortfall(examples, actions, step, reported) }
+  claim if fails :no_size_fits(reported) { is_misfit(examples, actions, step, reported) }
 
   // Any other problem points at something that's wrong with the input.
   claim if fails problem {
-    problem is :band_too_small(_) | :no_size_fits(_) or is_flaw(examples, actions, problem)
+    problem is :band_too_small(_) | :no_size_fits(_) or is_flaw(examples, actions, step, problem)
   }
 
-  ranked = rank(examples, actions)
+  ranked = rank(examples, actions, step)
+  can_cut = find_edges(ranked, step)
 
   // Searching the edges leaves out no permitted cuts.
   prove every other: List<F64> {
-    if are_permitted(examples, actions, other) {
-      is_searched(ranked, actions, total_cost(examples, actions, other))
+    if misses_no_multiple(examples, step) and are_permitted(examples, actions, step, other) {
+      is_searched(ranked, can_cut, actions, total_cost(examples, actions, other))
     }
   } by {
-    permitted_cuts_are_searched(examples, ranked, actions, other)
+    permitted_cuts_are_searched(examples, ranked, step, can_cut, actions, other)
   }
 
-  edges = cheapest_edges(ranked, find_edges(ranked), actions)
-  cuts = cuts_at(ranked, edges)
+  edges = cheapest_edges(ranked, can_cut, actions)
+  cuts = cuts_at(ranked, step, edges)
   bands = List.filled_by(actions.size, at => tally(ranked[edges[at]..edges[at + 1]], actions[at]))
 
   proof totals_agree(examples, ranked, actions, cuts, edges)
@@ -126,9 +134,12 @@ pub fn fit(examples: [Example], actions: [Action]) -> Fit fails Problem {
     band_agrees(examples, ranked, actions[at], cuts, edges, at)
   }
 
-  cut_shifts = List.filled_by(actions.size - 1, at => shifts_of(ranked, actions, edges, at))
-  prove every at, reported in cut_shifts { are_shifts(examples, actions, cuts, at, reported) } by {
-    moves_are_shifts(examples, ranked, actions, cuts, edges, at, reported)
+  cut_shifts =
+    List.filled_by(actions.size - 1, at => shifts_of(ranked, step, can_cut, actions, edges, at))
+  prove every at, reported in cut_shifts {
+    are_shifts(examples, actions, step, cuts, at, reported)
+  } by {
+    moves_are_shifts(examples, ranked, step, can_cut, actions, cuts, edges, at, reported)
   }
 
   proof total_fits(bands, edges)
@@ -140,17 +151,17 @@ pub fn fit(examples: [Example], actions: [Action]) -> Fit fails Problem {
   }
 }
 
-fn cuts_at(ranked: [Example], edges: [Int]) -> List<F64> {
+fn cuts_at(ranked: [Example], step: F64?, edges: [Int]) -> List<F64> {
   proved require is_ranked(ranked),
     edges.size >= 2,
     edges[0] == 0,
     edges[edges.size - 1] == ranked.size
   proved require every at in 0..edges.size - 1 { 0 <= edges[at] <= edges[at + 1] <= ranked.size }
-  proved require every edge in edges { is_edge(ranked, edge) }
+  proved require every edge in edges { is_edge(ranked, step, edge) }
   claim agree(ranked, result, edges) and are_in_order(result)
-  claim every at, cut in result { identical(cut, cut_at(ranked, edges[at + 1])) }
+  claim every at, cut in result { identical(cut, cut_at(ranked, step, edges[at + 1])) }
 
-  List.filled_by(edges.size - 2, at => cut_at(ranked, edges[at + 1]))
+  List.filled_by(edges.size - 2, at => cut_at(ranked, step, edges[at + 1]))
 }
 
 fn tally(members: [Example], action: Action) -> Band {

@@ -1,11 +1,13 @@
 // Why the cheapest edges give the cheapest cuts. Any cuts that are in order part the ranked
 // examples at some edges, and the two then have the same band sizes and costs.
 
-import ../edges { find_edges, is_edge, parts_at }
+import ../edges { are_edges, is_edge, parts_at }
 import ../inputs { Action, Example, is_ranked, price }
 import ../lookup { are_in_order, is_in_band }
 import ../reach { Rival, is_split }
-import ../rules { are_outcome_counts, are_permitted, band_cost, band_size, total_cost }
+import ../rules {
+  are_outcome_counts, are_permitted, band_cost, band_size, misses_no_multiple, total_cost,
+}
 import ../search { cost_before, cost_of_bands }
 
 pub spec fn agree(ranked: [Example], cuts: [F64], edges: [Int]) -> Bool {
@@ -152,9 +154,9 @@ pub proof fn totals_agree(
 }
 
 // Some edges that the search considers have this cost.
-pub spec fn is_searched(ranked: [Example], actions: [Action], cost: Int) -> Bool {
+pub spec fn is_searched(ranked: [Example], can_cut: [Bool], actions: [Action], cost: Int) -> Bool {
   any rival: Rival {
-    is_split(find_edges(ranked), actions, rival.edges)
+    is_split(can_cut, actions, rival.edges)
       and cost == cost_of_bands(ranked, actions, rival.edges, actions.size)
   }
 }
@@ -162,17 +164,20 @@ pub spec fn is_searched(ranked: [Example], actions: [Action], cost: Int) -> Bool
 pub proof fn permitted_cuts_are_searched(
   examples: [Example],
   ranked: [Example],
+  step: F64?,
+  can_cut: [Bool],
   actions: [Action],
   cuts: [F64],
 ) {
   require is_permutation(ranked, examples),
     is_ranked(ranked),
-    are_permitted(examples, actions, cuts)
-  claim is_searched(ranked, actions, total_cost(examples, actions, cuts))
+    are_permitted(examples, actions, step, cuts)
+  require are_edges(ranked, step, can_cut), misses_no_multiple(examples, step)
+  claim is_searched(ranked, can_cut, actions, total_cost(examples, actions, cuts))
 
   edges = edges_of(ranked, cuts)
   totals_agree(examples, ranked, actions, cuts, edges)
-  prove every at in 1..cuts.size + 1 { is_edge(ranked, edges[at]) }
+  prove every at in 1..cuts.size + 1 { is_edge(ranked, step, edges[at]) }
 
   prove every band, action in actions { edges[band] + action.min_size <= edges[band + 1] } by {
     band_agrees(examples, ranked, action, cuts, edges, band)

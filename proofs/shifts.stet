@@ -1,10 +1,10 @@
 // Why a shift's figures are those of the shifted cuts. Moving an edge to the next one takes a run
 // of equal scores from one band to another. Any bands between those two are empty, and stay so.
 
-import ../edges { find_edges, is_edge, parts_at }
+import ../edges { are_edges, parts_at }
 import ../inputs { Action, Example, is_ranked }
 import ../lookup { are_in_order, is_in_band }
-import ../rules { are_permitted, are_shifts, changes_band, has_one_score, is_shift, shifted }
+import ../rules { are_neighbors, are_permitted, are_shifts, changes_band, is_shift, shifted }
 import ../reach { is_split }
 import ../search { cost_of_bands }
 import ../shifts { Shift, Shifts, are_moves, cost_between, is_move }
@@ -13,34 +13,56 @@ import ./cuts { agree, count_is_in_slice, sizes_agree, totals_agree }
 pub proof fn moves_are_shifts(
   examples: [Example],
   ranked: [Example],
+  step: F64?,
+  can_cut: [Bool],
   actions: [Action],
   cuts: [F64],
   edges: [Int],
   at: Int,
   reported: Shifts,
 ) {
-  require is_permutation(ranked, examples),
-    is_ranked(ranked),
-    is_split(find_edges(ranked), actions, edges)
+  require is_permutation(ranked, examples), is_ranked(ranked), is_split(can_cut, actions, edges)
   require agree(ranked, cuts, edges), are_in_order(cuts), 0 <= at < cuts.size
-  require are_moves(ranked, actions, edges, at, reported)
-  claim are_shifts(examples, actions, cuts, at, reported)
+  require are_moves(ranked, step, can_cut, actions, edges, at, reported)
+  claim are_shifts(examples, actions, step, cuts, at, reported)
 
   edge = edges[at + 1]
   if reported.down is some(down) {
-    run_has_one_score(examples, ranked, down.to, cuts[at], edge - down.moved, edge)
-    move_is_shift(examples, ranked, actions, cuts, edges, at, edge - down.moved, down)
+    run_cannot_be_parted(
+      examples,
+      ranked,
+      step,
+      can_cut,
+      down.to,
+      cuts[at],
+      edge - down.moved,
+      edge,
+    )
+    move_is_shift(
+      examples,
+      ranked,
+      step,
+      can_cut,
+      actions,
+      cuts,
+      edges,
+      at,
+      edge - down.moved,
+      down,
+    )
   }
 
   if reported.up is some(up) {
-    run_has_one_score(examples, ranked, cuts[at], up.to, edge, edge + up.moved)
-    move_is_shift(examples, ranked, actions, cuts, edges, at, edge + up.moved, up)
+    run_cannot_be_parted(examples, ranked, step, can_cut, cuts[at], up.to, edge, edge + up.moved)
+    move_is_shift(examples, ranked, step, can_cut, actions, cuts, edges, at, edge + up.moved, up)
   }
 }
 
-proof fn run_has_one_score(
+proof fn run_cannot_be_parted(
   examples: [Example],
   ranked: [Example],
+  step: F64?,
+  can_cut: [Bool],
   low: F64,
   high: F64,
   start: Int,
@@ -48,11 +70,8 @@ proof fn run_has_one_score(
 ) {
   require is_permutation(ranked, examples), is_ranked(ranked), 0 <= start < end <= ranked.size
   require parts_at(ranked, low, start), parts_at(ranked, high, end)
-  require every at in start + 1..end { not is_edge(ranked, at) }
-  claim has_one_score(examples, low, high)
-
-  prove every at in start..end { ranked[at].score == ranked[start].score }
-  prove has_one_score(ranked, low, high)
+  require every at in start + 1..end { not can_cut[at] }
+  claim are_neighbors(examples, step, low, high)
 }
 
 // The ranked examples from start to end go from one band to another.
@@ -105,6 +124,8 @@ spec fn shifted_edges(edges: [Int], at: Int, to: Int) -> [Int] {
 proof fn move_is_shift(
   examples: [Example],
   ranked: [Example],
+  step: F64?,
+  can_cut: [Bool],
   actions: [Action],
   cuts: [F64],
   edges: [Int],
@@ -112,12 +133,10 @@ proof fn move_is_shift(
   new_edge: Int,
   shift: Shift,
 ) {
-  require is_permutation(ranked, examples),
-    is_ranked(ranked),
-    is_split(find_edges(ranked), actions, edges)
+  require is_permutation(ranked, examples), is_ranked(ranked), is_split(can_cut, actions, edges)
   require agree(ranked, cuts, edges), are_in_order(cuts), 0 <= at < cuts.size
-  require is_move(ranked, actions, edges, at, new_edge, shift)
-  claim is_shift(examples, actions, cuts, at, shift)
+  require is_move(ranked, step, can_cut, actions, edges, at, new_edge, shift)
+  claim is_shift(examples, actions, step, cuts, at, shift)
 
   new_cuts = shifted(cuts, at, shift.to)
   new_edges = shifted_edges(edges, at + 1, new_edge)
@@ -136,7 +155,7 @@ proof fn move_is_shift(
             - cost_of_bands(ranked, actions, edges, actions.size)
           == cost_between(ranked, actions[gainer], start, end)
             - cost_between(ranked, actions[loser], start, end)
-        and are_permitted(examples, actions, new_cuts)
+        and are_permitted(examples, actions, step, new_cuts)
           == (edges[loser + 1] - edges[loser] - (end - start) >= actions[loser].min_size)
     }
   } by {
@@ -147,7 +166,9 @@ proof fn move_is_shift(
     shift_is_transfer(edges, at, new_edge, transfer)
     transfer_moves(examples, ranked, cuts, edges, new_cuts, new_edges, transfer)
     transfer_costs(ranked, actions, edges, new_edges, transfer, actions.size)
-    transfer_is_permitted(examples, ranked, actions, edges, new_cuts, new_edges, transfer)
+    transfer_is_permitted(
+      examples, ranked, step, can_cut, actions, edges, new_cuts, new_edges, transfer,
+    )
   }
 }
 
@@ -233,21 +254,21 @@ proof fn transfer_costs(
 proof fn transfer_is_permitted(
   examples: [Example],
   ranked: [Example],
+  step: F64?,
+  can_cut: [Bool],
   actions: [Action],
   edges: [Int],
   new_cuts: [F64],
   new_edges: [Int],
   transfer: Transfer,
 ) {
-  require is_permutation(ranked, examples),
-    is_ranked(ranked),
-    is_split(find_edges(ranked), actions, edges)
+  require is_permutation(ranked, examples), is_ranked(ranked), is_split(can_cut, actions, edges)
   require edges_follow(transfer, edges, new_edges),
     agree(ranked, new_cuts, new_edges),
     are_in_order(new_cuts)
 
   spec loser = transfer.loser
-  claim are_permitted(examples, actions, new_cuts)
+  claim are_permitted(examples, actions, step, new_cuts)
     == (edges[loser + 1] - edges[loser] - (transfer.end - transfer.start)
       >= actions[loser].min_size)
 

@@ -9,7 +9,22 @@ const outcome_count = 3
 const name_count = 4  // So actions often share a name.
 const infinity = F64.infinity()
 
-data Case { examples: List<Example>, actions: List<Action> }
+// A step of digits * 10^place. Its case's scores are within `span` steps of `center` steps.
+data Step { digits: Int, place: Int, center: Int }
+
+const span = 6
+
+data Case { examples: List<Example>, actions: List<Action>, step: Step? }
+
+fn Step.times(self, count: Int) -> F64 {
+  "{count * @digits}e{@place}".to_float() else panic("it's a number")
+}
+
+fn Step.multiples(self) -> List<F64> {
+  List.filled_by(2 * span + 1, at => @times(@center - span + at))
+}
+
+fn Case.step_size(self) -> F64? { @step?.times(1) }
 
 type ScoreKind = whole | fractional | neighboring | extreme | any_float
 
@@ -44,8 +59,33 @@ fn random_scores(edit rng: random.Rng) -> List<F64> {
   })
 }
 
+// Its scores are around 0, or as far from 0 as is exact, or anywhere between.
+fn random_step(edit rng: random.Rng) -> Step {
+  digits = [1, 2, 3, 4, 5, 25, 123_456_789][rng.below(7)]
+  furthest = (10.pow(15) - 1) / digits - span
+  center = [0, rng.below(100), rng.below(furthest), furthest][rng.below(4)]
+  Step {
+    digits,
+    place: rng.below(30) - 14 - "{digits}".size,
+    center: center * [-1, 1][rng.below(2)],
+  }
+}
+
+// A multiple, a float that's next to one, or anything between two.
+fn Step.random_score(self, edit rng: random.Rng) -> F64 {
+  count = @center - span + rng.below(2 * span)
+  (low, high) = (@times(count), @times(count + 1))
+  [low, low.nextafter(high), high.nextafter(low), low + (high - low) * rng.float()][rng.below(4)]
+}
+
 fn random_case(edit rng: random.Rng) -> Case {
-  scores = random_scores(edit rng)
+  step: Step? = if rng.below(2) == 0 { random_step(edit rng) } else { none }
+  scores = if step is some(given) {
+    List.filled_by(score_count, _ => given.random_score(edit rng))
+  } else {
+    random_scores(edit rng)
+  }
+
   var examples = List<Example>(), actions = List<Action>()
   for _ in 0..=rng.below(14) {
     examples.push(Example {
@@ -62,20 +102,22 @@ fn random_case(edit rng: random.Rng) -> Case {
     actions.push(Action { name: "action {rng.below(name_count)}", costs, min_size, max_size })
   }
 
-  Case { examples, actions }
+  Case { examples, actions, step }
 }
 
 fn random_cases(seed: u64) -> List<Case> {
   var rng = random.new(seed)
-  List.filled_by(40, _ => random_case(edit rng))
+  List.filled_by(80, _ => random_case(edit rng))
 }
 
 fn Case.scores(self) -> List<F64> { @examples.map(example => example.score) }
 
-// Every way to place the cuts in order. Any other cut parts the examples as one of these does.
+// Every way to place the cuts in order. Any other allowed cut parts the scores as one of these
+// does.
 fn Case.all_cuts(self) -> List<List<F64>> {
   var places = @scores().sorted() + [infinity]
-  places.dedup()
+  if @step is some(step) { places = [-infinity] + step.multiples() + [infinity] }
+  places.dedup_by(cut => @examples.count(example => example.score < cut))
 
   var all: List<List<F64>> = [[]]
   for _ in 1..@actions.size {
@@ -159,11 +201,12 @@ test "a fit has the lowest of the cheapest permitted cuts, if any are permitted"
   for case in random_cases(seed) {
     permitted = case.all_cuts().filter(cuts => case.permits(cuts))
     if permitted.is_empty() {
-      expect fit(case.examples, case.actions) fails problem and problem == case.refusal()
+      expect fit(case.examples, case.actions, case.step_size()) fails problem
+        and problem == case.refusal()
       continue
     }
 
-    fitted = fit(case.examples, case.actions)
+    fitted = fit(case.examples, case.actions, case.step_size())
     cuts = fitted.table.cuts
     expect case.permits(cuts)
     expect fitted.cost == case.cost(cuts) and fitted.bands == case.bands(cuts)
@@ -176,16 +219,22 @@ test "a fit has the lowest of the cheapest permitted cuts, if any are permitted"
 
 test "the order of the examples makes no difference" (seed: u64) {
   for case in random_cases(seed) {
-    fitted = fit(case.examples, case.actions) catch :band_too_small(_) | :no_size_fits(_) {
+    fitted = fit(case.examples, case.actions, case.step_size()) catch :band_too_small(_)
+        | :no_size_fits(_) {
       continue
     }
 
-    expect fit(case.examples.reversed(), case.actions) == fitted
+    expect fit(case.examples.reversed(), case.actions, case.step_size()) == fitted
   }
 }
 
-// Makes the shift, and runs the examples through the new cuts. Only those that have the nearest
-// score on that side should move.
+fn Case.can_part(self, a: F64, b: F64) -> Bool {
+  step = @step else return a != b
+  step.multiples().any(cut => min(a, b) < cut <= max(a, b))
+}
+
+// Makes the shift, and runs the examples through the new cuts. Only the nearest score on that side
+// should move, with those that no cut could part from it.
 fn Case.check_shift(self, cuts: [F64], at: Int, reported: Shift?, nearest: F64?) {
   expect (reported is none) == (nearest is none)
   shift = reported else return
@@ -196,7 +245,8 @@ fn Case.check_shift(self, cuts: [F64], at: Int, reported: Shift?, nearest: F64?)
   for higher in at + 1..cuts.size { shifted[higher] = max(cuts[higher], shift.to) }
 
   moved = @examples.filter(example => band_of(shifted, example) != band_of(cuts, example))
-  expect moved == @examples.filter(example => example.score == nearest)
+  expect moved
+    == @examples.filter(example => nearest is some(score) and not @can_part(example.score, score))
   expect shift.moved == moved.size
   expect shift.extra_cost == @cost(shifted) - @cost(cuts)
   expect shift.is_permitted == @permits(shifted)
@@ -205,7 +255,8 @@ fn Case.check_shift(self, cuts: [F64], at: Int, reported: Shift?, nearest: F64?)
 
 test "each shift does what it says" (seed: u64) {
   for case in random_cases(seed) {
-    fitted = fit(case.examples, case.actions) catch :band_too_small(_) | :no_size_fits(_) {
+    fitted = fit(case.examples, case.actions, case.step_size()) catch :band_too_small(_)
+        | :no_size_fits(_) {
       continue
     }
 
@@ -255,12 +306,16 @@ fn round_cut(low: F64, high: F64) -> F64 {
 fn Case.rounded(self, cut: F64) -> F64 {
   low = @score_below(cut) else return -infinity
   high = @score_above(cut) else return infinity
-  round_cut(low, high)
+  round = round_cut(low, high)
+  step = @step else return round
+  multiples = step.multiples().filter(multiple => low < multiple <= high)
+  if multiples.has(round) { round } else { multiples[(multiples.size - 1) / 2] }
 }
 
-test "the table's cuts and the shifts' are the roundest in their gaps" (seed: u64) {
+test "the table's cuts and the shifts' are as round as their gaps and the step allow" (seed: u64) {
   for case in random_cases(seed) {
-    fitted = fit(case.examples, case.actions) catch :band_too_small(_) | :no_size_fits(_) {
+    fitted = fit(case.examples, case.actions, case.step_size()) catch :band_too_small(_)
+        | :no_size_fits(_) {
       continue
     }
 
