@@ -19,10 +19,11 @@ test "it agrees with a search of every start" (seed: u64) {
   }
 
   least = rng.below(10)
-  most = least + rng.below(30)
+  most: Size? = if rng.below(3) > 0 { least + rng.below(30) } else { none }
 
   for end, found in cheapest_starts(can_cut, starts, limited(least, most), costs) {
-    permitted = positions.filter(at => starts.has(can_cut, at) and least <= end - at <= most)
+    permitted =
+      positions.filter(at => starts.has(can_cut, at) and least <= end - at <= (most else end))
     expect found == (permitted.sorted_by(at => costs[at]).first() else 0)
   }
 }
