@@ -163,6 +163,23 @@ pub spec fn is_within(action: Action, size: Int) -> Bool {
   action.min_size <= size and not (action.max_size is some(most) and size > most)
 }
 
+// The shortfall describes the action at its position, and gives a size that's too small for it.
+pub spec fn is_under_minimum(actions: [Action], shortfall: Shortfall) -> Bool {
+  action = actions.get(shortfall.position) else return false
+  shortfall.action == action.name
+    and shortfall.min_size == action.min_size
+    and shortfall.available < shortfall.min_size
+}
+
+pub spec fn is_outside_limits(actions: [Action], misfit: Misfit) -> Bool {
+  action = actions.get(misfit.position) else return false
+  misfit.action == action.name
+    and misfit.min_size == action.min_size
+    and (action.max_size is some(most) and misfit.max_size == most)
+    and (if misfit.below is some(below) { below < misfit.min_size })
+    and misfit.max_size < misfit.above
+}
+
 pub spec fn has_costs(action: Action, examples: [Example]) -> Bool {
   every example in examples { 0 <= example.outcome < action.costs.size }
 }

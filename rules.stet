@@ -1,7 +1,9 @@
 // The terms in which a fit's claims are stated. They're about the caller's own examples and any
 // cuts at all, and know nothing of sorting, edges or the search.
 
-import ./inputs { Action, Example, Misfit, Shortfall, is_within, price }
+import ./inputs {
+  Action, Example, Misfit, Shortfall, is_outside_limits, is_under_minimum, is_within, price,
+}
 import ./lookup { are_in_order, is_in_band }
 import ./shifts { Shift, Shifts }
 import ./steps { holds_multiple, is_multiple, is_on_step }
@@ -134,21 +136,13 @@ pub spec fn is_shortfall(
   step: F64?,
   shortfall: Shortfall,
 ) -> Bool {
-  action = actions.get(shortfall.position) else return false
-  shortfall.action == action.name
-    and shortfall.min_size == action.min_size
-    and shortfall.available < shortfall.min_size
+  is_under_minimum(actions, shortfall)
     and are_nearest(examples, actions, step, shortfall.position, shortfall.available, none)
 }
 
 // The same, for an action whose limits lie between the sizes that it can get, or below them all.
 pub spec fn is_misfit(examples: [Example], actions: [Action], step: F64?, misfit: Misfit) -> Bool {
-  action = actions.get(misfit.position) else return false
-  misfit.action == action.name
-    and misfit.min_size == action.min_size
-    and (action.max_size is some(most) and misfit.max_size == most)
-    and (if misfit.below is some(below) { below < misfit.min_size })
-    and misfit.max_size < misfit.above
+  is_outside_limits(actions, misfit)
     and are_nearest(examples, actions, step, misfit.position, misfit.below, misfit.above)
 }
 
@@ -164,7 +158,7 @@ pub spec fn are_nearest(
 ) -> Bool {
   (if below is some(size) { can_get(examples, actions, step, band, size) })
     and (if above is some(size) { can_get(examples, actions, step, band, size) })
-    and every size: Int {
+    and every size in 0..examples.size + 1 {
       if misses_no_multiple(examples, step) and can_get(examples, actions, step, band, size) {
         (below is some(low) and size <= low) or (above is some(high) and high <= size)
       }

@@ -1,8 +1,12 @@
-// Finds the cheapest edges by dynamic programming, in one pass over the examples for each action.
+// Finds the cheapest edges by dynamic programming, in a few passes over the examples for each
+// action.
 
 import ./inputs { Action, Example, Problem, has_costs, is_bounded, is_within, price }
-import ./reach { Reach, Rival, is_split, reachable_edges }
-import ./window { cheapest_starts }
+import ./reach {
+  Reach, Rival, are_reaches, can_end, has_ends, is_in, is_split, reachable_edges, rival_is_reached,
+  runs_out,
+}
+import ./window { cheapest_starts, is_start }
 
 part proofs/search
 
@@ -16,25 +20,50 @@ pub fn cheapest_edges(ranked: [Example], can_cut: [Bool], actions: [Action]) -> 
     fails Problem {
   require not actions.is_empty()
   proved require every action in actions { has_costs(action, ranked) }
+  proved require can_cut.size == ranked.size + 1, has_ends(can_cut)
+  proved require every action in actions { is_within(action, action.min_size) }
   claim if succeeds { is_split(can_cut, actions, result) }
-  claim every rival: Rival {
-    if is_split(can_cut, actions, rival.edges) {
-      succeeds
-        and cost_of_bands(ranked, actions, result, actions.size)
-          <= cost_of_bands(ranked, actions, rival.edges, actions.size)
-    }
-  }
+  claim if fails problem { runs_out(can_cut, actions, problem) }
+  claim if succeeds { is_unbeaten(ranked, can_cut, actions, result) }
 
   reaches = reachable_edges(can_cut, actions)
 
   var costs = running_costs(ranked, actions[0]), starts = List<List<Int>>()
   for band in 1..actions.size {
+    invariant costs.size == ranked.size + 1 and starts.size == band - 1 and are_bounded(costs)
+    invariant every row in starts { are_positions(row, ranked.size) }
+
+    // Every start that's recorded makes a permitted band, following them back gives these costs,
+    // and no other edges get to the same end for less.
+    invariant every at in 0..starts.size {
+      are_starts(can_cut, reaches[at + 1], actions[at + 1], starts[at])
+    }
+
+    invariant every end in 0..costs.size { costs[end] == traced_cost(ranked, actions, starts, end) }
+
+    invariant every rival: Rival {
+      if is_split(can_cut, actions, rival.edges) {
+        costs[rival.edges[band]] <= cost_of_bands(ranked, actions, rival.edges, band)
+      }
+    }
+
+    prove every rival: Rival {
+      if is_split(can_cut, actions, rival.edges) {
+        is_start(can_cut, reaches[band], actions[band], rival.edges[band + 1], rival.edges[band])
+      }
+    } by {
+      rival_is_reached(can_cut, actions, reaches, rival.edges, actions.size, band)
+    }
+
     stage = add_band(ranked, can_cut, reaches[band], actions[band], costs)
     costs = stage.costs
     starts.push(stage.starts)
   }
 
-  trace_back(starts, ranked.size)
+  edges = trace_back(starts, ranked.size)
+  proof trace_has_its_cost(ranked, actions, starts, edges, starts.size)
+  proof trace_is_split(can_cut, actions, reaches, starts, edges)
+  edges
 }
 
 // Adds an action's band after the earlier ones, which cost earlier[at] if they end at `at`.
@@ -45,12 +74,32 @@ fn add_band(
   action: Action,
   take earlier: List<i128>,
 ) -> Stage {
+  proved require earlier.size == ranked.size + 1, can_cut.size == earlier.size
+  proved require has_costs(action, ranked), are_bounded(earlier), is_within(action, action.min_size)
+  claim are_bounded(result.costs) and are_positions(result.starts, ranked.size)
+  claim result.costs.size == can_cut.size and are_starts(can_cut, reached, action, result.starts)
+  claim every end in 0..can_cut.size {
+    result.costs[end] == cost_through(ranked, action, old earlier, result.starts[end], end)
+  }
+
+  claim every end in 0..can_cut.size {
+    every start in 0..can_cut.size {
+      if is_start(can_cut, reached, action, end, start) {
+        result.costs[end] <= cost_through(ranked, action, old earlier, start, end)
+      }
+    }
+  }
+
   // A band costs its action's running total at its end, less that at its start. So which of two
   // starts is cheaper doesn't depend on the end.
   var costs = running_costs(ranked, action), start_costs = earlier
   for start in 0..costs.size { start_costs[start] -= costs[start] }
   starts = cheapest_starts(can_cut, reached, action, start_costs)
   for end, start in starts { costs[end] += start_costs[start] }
+  prove every end, cost in costs { is_bounded(cost, end) } by {
+    cost_is_bounded(ranked, action, starts[end], end)
+  }
+
   Stage { costs, starts }
 }
 
@@ -91,4 +140,19 @@ pub spec fn cost_of_bands(ranked: [Example], actions: [Action], edges: [Int], ba
   cost_of_bands(ranked, actions, edges, bands - 1)
     + cost_before(ranked, actions[bands - 1], edges[bands])
     - cost_before(ranked, actions[bands - 1], edges[bands - 1])
+}
+
+// No other edges that meet the limits cost less.
+pub spec fn is_unbeaten(
+  ranked: [Example],
+  can_cut: [Bool],
+  actions: [Action],
+  edges: [Int],
+) -> Bool {
+  every rival: Rival {
+    if is_split(can_cut, actions, rival.edges) {
+      cost_of_bands(ranked, actions, edges, actions.size)
+        <= cost_of_bands(ranked, actions, rival.edges, actions.size)
+    }
+  }
 }

@@ -137,9 +137,16 @@ pub spec fn is_move(
           == cost_between(ranked, actions[gainer], start, end)
             - cost_between(ranked, actions[loser], start, end)
         and reported.is_permitted
-          == (is_within(actions[loser], edges[loser + 1] - edges[loser] - reported.moved)
-            and is_within(actions[gainer], edges[gainer + 1] - edges[gainer] + reported.moved))
+          == (can_grow(actions, edges, loser, -reported.moved)
+            and can_grow(actions, edges, gainer, reported.moved))
     }
+}
+
+// The band would be within its limits with this many more examples, or fewer if it's negative.
+pub spec fn can_grow(actions: [Action], edges: [Int], band: Int, count: Int) -> Bool {
+  require edges.size == actions.size + 1, 0 <= band < actions.size
+
+  is_within(actions[band], edges[band + 1] - edges[band] + count)
 }
 
 // There's no other edge between the two.

@@ -7,17 +7,20 @@ must terminate
 
 import ./edges { cut_at, find_edges, is_edge }
 import ./inputs { has_costs, is_bounded, is_flaw, is_ranked, is_valid, price, rank }
-import ./lookup { are_in_order }
+import ./lookup { are_in_order, is_in_band }
 import ./proofs/cuts {
   agree, band_agrees, is_searched, outcomes_agree, permitted_cuts_are_searched, totals_agree,
 }
+import ./proofs/refusal { is_explained, running_out_is_explained }
 import ./proofs/shifts as shift_proofs { moves_are_shifts }
+import ./reach { runs_out }
 import ./rules {
   are_outcome_counts, are_permitted, are_shifts, band_cost, band_size, is_misfit, is_missed_saving,
   is_shortfall, misses_no_multiple, total_cost,
 }
 import ./search { cheapest_edges }
 import ./shifts { shifts_of }
+import ./steps { is_on_step }
 
 pub type Action = inputs.Action
 pub type Example = inputs.Example
@@ -110,6 +113,11 @@ pub fn fit(examples: [Example], actions: [Action], step: F64? = none) -> Fit fai
 
   ranked = rank(examples, actions, step)
   can_cut = find_edges(ranked, step)
+  prove every problem: Problem {
+    if runs_out(can_cut, actions, problem) { is_explained(examples, actions, step, problem) }
+  } by {
+    running_out_is_explained(examples, ranked, step, can_cut, actions, problem)
+  }
 
   // Searching the edges leaves out no permitted cuts.
   prove every other: List<F64> {
@@ -138,6 +146,8 @@ pub fn fit(examples: [Example], actions: [Action], step: F64? = none) -> Fit fai
     List.filled_by(actions.size - 1, at => shifts_of(ranked, step, can_cut, actions, edges, at))
   prove every at, reported in cut_shifts {
     are_shifts(examples, actions, step, cuts, at, reported)
+      and not is_missed_saving(reported.down)
+      and not is_missed_saving(reported.up)
   } by {
     moves_are_shifts(examples, ranked, step, can_cut, actions, cuts, edges, at, reported)
   }
@@ -155,11 +165,16 @@ fn cuts_at(ranked: [Example], step: F64?, edges: [Int]) -> List<F64> {
   proved require is_ranked(ranked),
     edges.size >= 2,
     edges[0] == 0,
-    edges[edges.size - 1] == ranked.size
+    edges[edges.size - 1] == ranked.size > 0
   proved require every at in 0..edges.size - 1 { 0 <= edges[at] <= edges[at + 1] <= ranked.size }
   proved require every edge in edges { is_edge(ranked, step, edge) }
   claim agree(ranked, result, edges) and are_in_order(result)
-  claim every at, cut in result { identical(cut, cut_at(ranked, step, edges[at + 1])) }
+  claim every cut in result { is_on_step(cut, step) }
+  claim every score: F64 {
+    every band in 0..edges.size - 1 {
+      if score.is_finite() and is_in_band(score, result, band) { edges[band] < edges[band + 1] }
+    }
+  }
 
   List.filled_by(edges.size - 2, at => cut_at(ranked, step, edges[at + 1]))
 }

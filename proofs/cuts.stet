@@ -4,11 +4,12 @@
 import ../edges { are_edges, is_edge, parts_at }
 import ../inputs { Action, Example, is_ranked, price }
 import ../lookup { are_in_order, is_in_band }
-import ../reach { Rival, is_split }
+import ../reach { Rival, is_split, meets_limits }
 import ../rules {
-  are_outcome_counts, are_permitted, band_cost, band_size, misses_no_multiple, total_cost,
+  are_outcome_counts, are_permitted, band_cost, band_size, misses_no_multiple, satisfy, total_cost,
 }
 import ../search { cost_before, cost_of_bands }
+import ../steps { is_on_step }
 
 pub spec fn agree(ranked: [Example], cuts: [F64], edges: [Int]) -> Bool {
   edges.size == cuts.size + 2
@@ -18,7 +19,7 @@ pub spec fn agree(ranked: [Example], cuts: [F64], edges: [Int]) -> Bool {
     and every at, cut in cuts { parts_at(ranked, cut, edges[at + 1]) }
 }
 
-spec fn edge_of(ranked: [Example], cut: F64) -> Int {
+pub spec fn edge_of(ranked: [Example], cut: F64) -> Int {
   claim 0 <= result <= ranked.size
   claim if is_ranked(ranked) and not cut.is_nan() { parts_at(ranked, cut, result) }
 
@@ -177,9 +178,46 @@ pub proof fn permitted_cuts_are_searched(
 
   edges = edges_of(ranked, cuts)
   totals_agree(examples, ranked, actions, cuts, edges)
-  prove every at in 1..cuts.size + 1 { is_edge(ranked, step, edges[at]) }
+  cuts_meet_limits(examples, ranked, step, can_cut, actions, cuts, actions.size)
+  rival = Rival { edges }
+  prove is_split(can_cut, actions, rival.edges)
+}
 
-  prove every band, action in actions { edges[band] + action.min_size <= edges[band + 1] } by {
-    band_agrees(examples, ranked, action, cuts, edges, band)
+pub proof fn cuts_meet_limits(
+  examples: [Example],
+  ranked: [Example],
+  step: F64?,
+  can_cut: [Bool],
+  actions: [Action],
+  cuts: [F64],
+  count: Int,
+) {
+  require is_permutation(ranked, examples), is_ranked(ranked), are_edges(ranked, step, can_cut)
+  require misses_no_multiple(examples, step), satisfy(examples, actions, step, cuts, count)
+  claim agree(ranked, cuts, edges_of(ranked, cuts))
+  claim meets_limits(can_cut, actions, edges_of(ranked, cuts), count)
+
+  edges = edges_of(ranked, cuts)
+  sizes_agree(examples, ranked, cuts, edges)
+  prove every at in 1..cuts.size + 1 { is_edge(ranked, step, edges[at]) } by {
+    cut_is_at_an_edge(examples, ranked, step, cuts[at - 1], edges[at])
+  }
+}
+
+pub proof fn cut_is_at_an_edge(
+  examples: [Example],
+  ranked: [Example],
+  step: F64?,
+  cut: F64,
+  at: Int,
+) {
+  require is_permutation(ranked, examples), is_ranked(ranked), misses_no_multiple(examples, step)
+  require is_on_step(cut, step), 0 <= at <= ranked.size, parts_at(ranked, cut, at)
+  claim is_edge(ranked, step, at)
+
+  if 0 < at < ranked.size {
+    prove examples.any(example => identical(example, ranked[at - 1]))
+    prove examples.any(example => identical(example, ranked[at]))
+    prove ranked[at - 1].score < cut <= ranked[at].score
   }
 }

@@ -15,6 +15,13 @@ spec fn cost_through(
   earlier[start] + cost_before(ranked, action, end) - cost_before(ranked, action, start)
 }
 
+// Each end that the band can reach has a start that makes a permitted band.
+spec fn are_starts(can_cut: [Bool], reached: Reach, action: Action, starts: [Int]) -> Bool {
+  starts.size == can_cut.size and every end, start in starts {
+    if can_end(can_cut, reached, action, end) { is_start(can_cut, reached, action, end, start) }
+  }
+}
+
 // The cost of the bands that are found by following the starts back from an end.
 spec fn traced_cost(ranked: [Example], actions: [Action], starts: [List<Int>], end: Int) -> Int {
   action = actions.get(starts.size) else return 0
@@ -45,6 +52,61 @@ proof fn trace_has_its_cost(
   if count > 0 {
     trace_has_its_cost(ranked, actions, starts, edges, count - 1)
   }
+}
+
+proof fn trace_is_split(
+  can_cut: [Bool],
+  actions: [Action],
+  reaches: [Reach],
+  starts: [List<Int>],
+  edges: [Int],
+) {
+  require is_whole_trace(can_cut, actions, reaches, starts, edges)
+  claim is_split(can_cut, actions, edges)
+
+  prove every band in 0..actions.size {
+    is_start(can_cut, reaches[band], actions[band], edges[band + 1], edges[band])
+  } by {
+    trace_stays_in_reach(can_cut, actions, reaches, starts, edges, band)
+  }
+}
+
+proof fn trace_stays_in_reach(
+  can_cut: [Bool],
+  actions: [Action],
+  reaches: [Reach],
+  starts: [List<Int>],
+  edges: [Int],
+  band: Int,
+) {
+  require is_whole_trace(can_cut, actions, reaches, starts, edges), 0 <= band < actions.size
+  decreases actions.size - band
+  claim is_start(can_cut, reaches[band], actions[band], edges[band + 1], edges[band])
+
+  if band + 1 < actions.size {
+    trace_stays_in_reach(can_cut, actions, reaches, starts, edges, band + 1)
+  }
+
+  prove can_end(can_cut, reaches[band], actions[band], edges[band + 1])
+}
+
+// The edges follow every band's starts back from the last position, which can be reached.
+spec fn is_whole_trace(
+  can_cut: [Bool],
+  actions: [Action],
+  reaches: [Reach],
+  starts: [List<Int>],
+  edges: [Int],
+) -> Bool {
+  is_trace(starts, edges)
+    and actions.size == starts.size + 1
+    and reaches.size == edges.size
+    and are_reaches(can_cut, actions, reaches)
+    and edges[actions.size] == can_cut.size - 1
+    and is_in(can_cut, reaches[actions.size], can_cut.size - 1)
+    and every at in 0..starts.size {
+      are_starts(can_cut, reaches[at + 1], actions[at + 1], starts[at])
+    }
 }
 
 // Each position up to the last has a start, which is such a position too.

@@ -1,14 +1,18 @@
 // Why a shift's figures are those of the shifted cuts. Moving an edge to the next one takes a run
-// of equal scores from one band to another. Any bands between those two are empty, and stay so.
+// of examples from one band to another. Any bands between those two are empty, and stay so.
 
 import ../edges { are_edges, parts_at }
-import ../inputs { Action, Example, is_ranked }
+import ../inputs { Action, Example, is_ranked, is_within }
 import ../lookup { are_in_order, is_in_band }
-import ../rules { are_neighbors, are_permitted, are_shifts, changes_band, is_shift, shifted }
-import ../reach { is_split }
-import ../search { cost_of_bands }
-import ../shifts { Shift, Shifts, are_moves, cost_between, is_move }
-import ./cuts { agree, count_is_in_slice, sizes_agree, totals_agree }
+import ../reach { Rival, is_split }
+import ../rules {
+  are_neighbors, are_permitted, are_shifts, changes_band, has_example, is_missed_saving, is_shift,
+  misses_no_multiple, shifted,
+}
+import ../search { cost_of_bands, is_unbeaten }
+import ../shifts { Shift, Shifts, are_moves, can_grow, cost_between, is_move }
+import ../steps { is_on_step }
+import ./cuts { agree, count_is_in_slice, cut_is_at_an_edge, edge_of, sizes_agree, totals_agree }
 
 pub proof fn moves_are_shifts(
   examples: [Example],
@@ -23,8 +27,11 @@ pub proof fn moves_are_shifts(
 ) {
   require is_permutation(ranked, examples), is_ranked(ranked), is_split(can_cut, actions, edges)
   require agree(ranked, cuts, edges), are_in_order(cuts), 0 <= at < cuts.size
+  require are_edges(ranked, step, can_cut), every cut in cuts { is_on_step(cut, step) }
   require are_moves(ranked, step, can_cut, actions, edges, at, reported)
+  require is_unbeaten(ranked, can_cut, actions, edges)
   claim are_shifts(examples, actions, step, cuts, at, reported)
+  claim not is_missed_saving(reported.down) and not is_missed_saving(reported.up)
 
   edge = edges[at + 1]
   if reported.down is some(down) {
@@ -70,8 +77,21 @@ proof fn run_cannot_be_parted(
 ) {
   require is_permutation(ranked, examples), is_ranked(ranked), 0 <= start < end <= ranked.size
   require parts_at(ranked, low, start), parts_at(ranked, high, end)
-  require every at in start + 1..end { not can_cut[at] }
+  require are_edges(ranked, step, can_cut), every at in start + 1..end { not can_cut[at] }
   claim are_neighbors(examples, step, low, high)
+
+  prove has_example(ranked, low, high)
+  prove every cut: F64 {
+    if misses_no_multiple(examples, step)
+        and is_on_step(cut, step)
+        and has_example(examples, low, cut) {
+      not has_example(examples, cut, high)
+    }
+  } by {
+    cut_is_at_an_edge(examples, ranked, step, cut, edge_of(ranked, cut))
+    prove has_example(ranked, low, cut)
+    prove not has_example(ranked, cut, high)
+  }
 }
 
 // The ranked examples from start to end go from one band to another.
@@ -135,8 +155,11 @@ proof fn move_is_shift(
 ) {
   require is_permutation(ranked, examples), is_ranked(ranked), is_split(can_cut, actions, edges)
   require agree(ranked, cuts, edges), are_in_order(cuts), 0 <= at < cuts.size
+  require every cut in cuts { is_on_step(cut, step) }
   require is_move(ranked, step, can_cut, actions, edges, at, new_edge, shift)
+  require is_unbeaten(ranked, can_cut, actions, edges)
   claim is_shift(examples, actions, step, cuts, at, shift)
+  claim not is_missed_saving(shift)
 
   new_cuts = shifted(cuts, at, shift.to)
   new_edges = shifted_edges(edges, at + 1, new_edge)
@@ -156,7 +179,8 @@ proof fn move_is_shift(
           == cost_between(ranked, actions[gainer], start, end)
             - cost_between(ranked, actions[loser], start, end)
         and are_permitted(examples, actions, step, new_cuts)
-          == (edges[loser + 1] - edges[loser] - (end - start) >= actions[loser].min_size)
+          == (can_grow(actions, edges, loser, start - end)
+            and can_grow(actions, edges, gainer, end - start))
     }
   } by {
     transfer = Transfer { start, end, loser, gainer }
@@ -169,6 +193,14 @@ proof fn move_is_shift(
     transfer_is_permitted(
       examples, ranked, step, can_cut, actions, edges, new_cuts, new_edges, transfer,
     )
+  }
+
+  // The search has already considered any shift that's permitted.
+  rival = Rival { edges: new_edges }
+  prove if are_permitted(examples, actions, step, new_cuts) {
+    is_split(can_cut, actions, rival.edges)
+  } by {
+    sizes_agree(examples, ranked, new_cuts, new_edges)
   }
 }
 
@@ -266,11 +298,12 @@ proof fn transfer_is_permitted(
   require edges_follow(transfer, edges, new_edges),
     agree(ranked, new_cuts, new_edges),
     are_in_order(new_cuts)
+  require every cut in new_cuts { is_on_step(cut, step) }
 
-  spec loser = transfer.loser
+  spec moved = transfer.end - transfer.start
   claim are_permitted(examples, actions, step, new_cuts)
-    == (edges[loser + 1] - edges[loser] - (transfer.end - transfer.start)
-      >= actions[loser].min_size)
+    == (can_grow(actions, edges, transfer.loser, -moved)
+      and can_grow(actions, edges, transfer.gainer, moved))
 
   sizes_agree(examples, ranked, new_cuts, new_edges)
 }
