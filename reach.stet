@@ -32,11 +32,8 @@ pub fn reachable_edges(can_cut: [Bool], actions: [Action]) -> List<Reach> fails 
 
   only_zero = Reach { first: 0, marks: List.filled_by(can_cut.size, at => at == 0) }
   var reaches: List<Reach> = [only_zero]
-  prove is_in(can_cut, reaches[0], 0)
   for band, action in actions {
     invariant reaches.size == band + 1 and are_reaches(can_cut, actions, reaches)
-    invariant any at in 0..can_cut.size { is_in(can_cut, reaches[band], at) }
-    invariant if band == actions.size { is_in(can_cut, reaches[band], can_cut.size - 1) }
 
     // The last action has to take all that's left.
     lowest_end = if band == actions.size - 1 { can_cut.size - 1 } else { 0 }
@@ -136,13 +133,8 @@ fn largest_below(can_cut: [Bool], starts: Reach, lowest_end: Int, limit: Size) -
 
   var largest: Int? = none, start: Int = starts.first
   for end in max(lowest_end, starts.first)..can_cut.size {
-    invariant 0 <= start <= end
     invariant every passed in 0..start {
       if is_in(can_cut, starts, passed) { end - passed >= limit }
-    }
-
-    invariant if largest is some(size) {
-      size < limit and has_size(can_cut, starts, lowest_end, size)
     }
 
     invariant every done in 0..end {
@@ -178,10 +170,6 @@ fn smallest_from(can_cut: [Bool], starts: Reach, lowest_end: Int, limit: Size) -
       if can_cut[passed] { passed - start < limit }
     }
 
-    invariant if smallest is some(size) {
-      size >= limit and has_size(can_cut, starts, lowest_end, size)
-    }
-
     invariant every done in 0..start {
       every to in done + limit..can_cut.size {
         if is_band(can_cut, starts, lowest_end, done, to) {
@@ -191,11 +179,6 @@ fn smallest_from(can_cut: [Bool], starts: Reach, lowest_end: Int, limit: Size) -
     }
 
     while end - start < limit or not can_cut[end] {
-      invariant lowest_end <= end < can_cut.size
-      invariant every passed in lowest_end..end {
-        if can_cut[passed] { passed - start < limit }
-      }
-
       decreases can_cut.size - end
 
       end += 1

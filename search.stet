@@ -31,7 +31,6 @@ pub fn cheapest_edges(ranked: [Example], can_cut: [Bool], actions: [Action]) -> 
   var costs = running_costs(ranked, actions[0]), starts = List<List<Int>>()
   for band in 1..actions.size {
     invariant costs.size == ranked.size + 1 and starts.size == band - 1 and are_bounded(costs)
-    invariant every row in starts { are_positions(row, ranked.size) }
 
     // Every start that's recorded makes a permitted band, following them back gives these costs,
     // and no other edges get to the same end for less.

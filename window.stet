@@ -18,7 +18,6 @@ pub fn cheapest_starts(can_cut: [Bool], starts: Reach, action: Action, costs: [i
   // go from the lowest to the highest, and also from the cheapest to the dearest.
   var queue = Deque<Int>()
   for end in action.min_size..costs.size {
-    invariant cheapest.size == costs.size
     invariant every done, best in cheapest {
       if done < end { is_cheapest(can_cut, starts, action, costs, done, best) } else { best == 0 }
     }
@@ -34,20 +33,11 @@ pub fn cheapest_starts(can_cut: [Bool], starts: Reach, action: Action, costs: [i
     if queue.first() is some(oldest) and not action.has_room_for(end - oldest) { queue.pop_front() }
 
     start = end - action.min_size
-    prove is_rising(costs, queue.items())
     prove every waiting in queue.items() {
       waiting < start and is_start(can_cut, starts, action, end, waiting)
     }
 
-    prove every other in 0..start {
-      if is_start(can_cut, starts, action, end, other) { is_covered(costs, queue.items(), other) }
-    }
-
     if starts.has(can_cut, start) { enqueue(edit queue, costs, start) }
-    prove every waiting in queue.items() { is_start(can_cut, starts, action, end, waiting) }
-    prove every other in 0..costs.size {
-      if is_start(can_cut, starts, action, end, other) { is_covered(costs, queue.items(), other) }
-    }
 
     prove is_cheapest(can_cut, starts, action, costs, end, queue.items().first() else 0)
     if queue.first() is some(best) { cheapest[end] = best }
@@ -69,6 +59,8 @@ fn enqueue(edit queue: Deque<Int>, costs: [i128], start: Int) {
 
   while queue.last() is some(newest) and costs[start] < costs[newest] {
     invariant queue.size <= before.size and queue.items() == before[..queue.size]
+
+    // The new start covers whatever the dropped ones did.
     invariant every at in queue.size..before.size { costs[start] < costs[before[at]] }
     decreases queue.size
 
@@ -86,18 +78,9 @@ fn cheapest_so_far(can_cut: [Bool], starts: Reach, action: Action, costs: [i128]
 
   var cheapest = List.filled(costs.size, 0), best: Int? = none
   for start in 0..costs.size - action.min_size {
-    invariant cheapest.size == costs.size
     invariant if best is some(found) { 0 <= found < start and is_in(can_cut, starts, found) }
     invariant every other in 0..start {
       if is_in(can_cut, starts, other) { best is some(found) and costs[found] <= costs[other] }
-    }
-
-    invariant every end, found in cheapest {
-      if end < start + action.min_size {
-        is_cheapest(can_cut, starts, action, costs, end, found)
-      } else {
-        found == 0
-      }
     }
 
     is_cheaper = if best is some(other) { costs[start] < costs[other] } else { true }

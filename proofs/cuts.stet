@@ -179,8 +179,6 @@ pub proof fn permitted_cuts_are_searched(
   edges = edges_of(ranked, cuts)
   totals_agree(examples, ranked, actions, cuts, edges)
   cuts_meet_limits(examples, ranked, step, can_cut, actions, cuts, actions.size)
-  rival = Rival { edges }
-  prove is_split(can_cut, actions, rival.edges)
 }
 
 pub proof fn cuts_meet_limits(
@@ -214,10 +212,4 @@ pub proof fn cut_is_at_an_edge(
   require is_permutation(ranked, examples), is_ranked(ranked), misses_no_multiple(examples, step)
   require is_on_step(cut, step), 0 <= at <= ranked.size, parts_at(ranked, cut, at)
   claim is_edge(ranked, step, at)
-
-  if 0 < at < ranked.size {
-    prove examples.any(example => identical(example, ranked[at - 1]))
-    prove examples.any(example => identical(example, ranked[at]))
-    prove ranked[at - 1].score < cut <= ranked[at].score
-  }
 }

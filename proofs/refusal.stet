@@ -76,10 +76,7 @@ proof fn nothing_is_permitted(
   prove every cuts: List<F64> {
     if are_permitted(examples, actions, step, cuts) { not misses_no_multiple(examples, step) }
   } by {
-    choice = Choice { cuts }
-    prove satisfy(examples, actions, step, choice.cuts, band)
     prove can_get(examples, actions, step, band, band_size(examples, cuts, band))
-    prove is_within(actions[band], band_size(examples, cuts, band))
   }
 }
 
@@ -105,7 +102,6 @@ proof fn nearest_agree(
     rival = Rival { edges: edges_of(ranked, choice.cuts) }
     cuts_meet_limits(examples, ranked, step, can_cut, actions, choice.cuts, band)
     sizes_agree(examples, ranked, choice.cuts, rival.edges)
-    prove meets_limits(can_cut, actions, rival.edges, band)
   }
 
   prove every rival: Rival {
@@ -134,17 +130,12 @@ proof fn edges_have_cuts(
     cuts: range_list(0, actions.size - 1).map(at => some_cut(ranked, step, edges[at + 1])),
   }
 
-  prove every at, cut in found.cuts {
-    parts_at(ranked, cut, edges[at + 1]) and is_on_step(cut, step)
-  }
-
   sizes_agree(examples, ranked, found.cuts, edges)
   prove every j in 0..edges.size {
     every i in 0..j { edges[i] <= edges[j] }
   }
 
   prove are_in_order(found.cuts)
-  prove satisfy(examples, actions, step, found.cuts, band)
 }
 
 spec fn some_cut(ranked: [Example], step: F64?, edge: Int) -> F64 {

@@ -66,28 +66,7 @@ proof fn trace_is_split(
 
   prove every band in 0..actions.size {
     is_start(can_cut, reaches[band], actions[band], edges[band + 1], edges[band])
-  } by {
-    trace_stays_in_reach(can_cut, actions, reaches, starts, edges, band)
   }
-}
-
-proof fn trace_stays_in_reach(
-  can_cut: [Bool],
-  actions: [Action],
-  reaches: [Reach],
-  starts: [List<Int>],
-  edges: [Int],
-  band: Int,
-) {
-  require is_whole_trace(can_cut, actions, reaches, starts, edges), 0 <= band < actions.size
-  decreases actions.size - band
-  claim is_start(can_cut, reaches[band], actions[band], edges[band + 1], edges[band])
-
-  if band + 1 < actions.size {
-    trace_stays_in_reach(can_cut, actions, reaches, starts, edges, band + 1)
-  }
-
-  prove can_end(can_cut, reaches[band], actions[band], edges[band + 1])
 }
 
 // The edges follow every band's starts back from the last position, which can be reached.

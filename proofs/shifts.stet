@@ -89,8 +89,6 @@ proof fn run_cannot_be_parted(
     }
   } by {
     cut_is_at_an_edge(examples, ranked, step, cut, edge_of(ranked, cut))
-    prove has_example(ranked, low, cut)
-    prove not has_example(ranked, cut, high)
   }
 }
 
