@@ -2,8 +2,8 @@
 
 A Stet package that chooses the cuts that turn a score into ordered actions, such as accept, review
 and reject. Give it past scores with their true outcomes, what each action costs for each outcome,
-and how small each band may be. It returns the cheapest lookup table, with its cuts on round numbers,
-along with each band's counts and the cost of shifting each cut.
+and how small or large each band may be. It returns the cheapest lookup table, with its cuts on
+round numbers or on a step of yours, each band's counts, and the cost of shifting each cut.
 
 ## Using it
 
@@ -44,13 +44,16 @@ fn main() {
 - **Costs** are whole numbers in any unit, such as cents, and a gain is a negative cost. Totals are
   exact, and are `i128`s so that they can't overflow.
 - **`min_size`** is a count of examples. It's 0 by default, which lets an action go unused.
+- **`max_size`** is a count too. By default there's none, and 0 leaves the action unused.
+- **`step`** is optional, such as 0.01, 0.25 or 20. Every finite cut and shift is then a whole
+  multiple of it, and prints as one.
 
 | The result | What it holds |
 |-|-|
 | `table` | `actions` and `cuts`. A score that's on a cut gets the action above it. `action_for(score)` gives the action's name and `band_of(score)` its position, or none for NaN or an infinity. `Table.of(actions, cuts)` rebuilds a table that you saved. |
 | `cost` | The table's total cost on the examples. |
 | `bands` | For each action, its `size`, `outcome_counts` and `cost`. |
-| `shifts` | For each cut, a move `down` and a move `up` past the nearest score, or none if there's no example on that side. Each gives where the cut goes `to`, how many examples are `moved`, the `extra_cost`, and whether it `is_permitted` by the size limits. |
+| `shifts` | For each cut, a move `down` and a move `up` to the next gap between scores that can hold a cut (or else to infinity), or none if there's no example on that side. Each gives where the cut goes `to`, how many examples are `moved`, the `extra_cost`, and whether it `is_permitted` by the size limits. |
 
 A shift takes along any other cut that's in its way, so if you make one, move those cuts too.
 
@@ -58,35 +61,78 @@ No score gets an unused action. Its two cuts are equal, or at either end of the 
 infinite, so save cuts in a form that can hold an infinity. Stet's JSON can, by writing it as a
 string. To read one from plain text, use `text.to_float() else text.to_inf_or_nan()`.
 
-`fit` fails with a `Problem`, which prints as a sentence. If the size limits can't be met, that's
-`:band_too_small`, with the position and name of the first action that falls short, and the most
-examples that it could get. The other cases are for bad input: `:no_actions`, `:no_examples`,
-`:uneven_costs`, `:score_not_finite` and `:unknown_outcome`. Positions count from 0.
+### A desk's limits
+
+Give maximums, a step, or both. This desk can review three payments, and keeps its cuts in quarters:
+
+```stet
+desk = [
+  Action { name: "accept", costs: [0, 10] },
+  Action { name: "review", costs: [2, 2], max_size: 3 },
+  Action { name: "reject", costs: [7, 0] },
+]
+
+limited = thresholds.fit(examples, desk, step: 0.25)
+Console.print("cuts {limited.table.cuts} cost {limited.cost}")  // cuts [0.25, 0.5] cost 11
+```
+
+Steps and scores count as the decimals that they print as. A gap between scores that holds no
+multiple can't hold a cut, so those scores share a band, and a shift may pass several at once.
+
+### When a fit is refused
+
+`fit` fails with a `Problem`, which prints as a sentence. Positions count from 0.
+
+Neither a size nor the step is ever relaxed. If they can't be met, you get the position and name of
+the first action whose limits can't be met while the earlier actions meet theirs:
+
+- `:no_size_fits` holds a `Misfit`, with the action's limits and the nearest sizes that it could
+  get: the smallest `above` its maximum, and the largest `below` its minimum if there is one.
+- If it could get no size above, it's `:band_too_small`. That holds a `Shortfall`, with the action's
+  minimum and the most examples that are `available` to it.
+
+The other cases are for bad input: `:no_actions`, `:no_examples`, `:uneven_costs`,
+`:score_not_finite` and `:unknown_outcome`, and then these, in this order:
+
+- `:max_below_min` gives the position of the first action whose maximum is below its minimum.
+- `:step_out_of_range` means that the step isn't a number from 1e-15 to 1e15.
+- `:step_too_fine` means that the step, or a score, is 10^15 or more units from 0. A unit is the
+  place of the step's last nonzero digit: 0.01 for 0.25, and 10 for 20.
+
+### Time and memory
 
 It sorts the examples, and then passes over them for each action. With ten actions, a million
 examples took 0.4 s and 150 MB, and ten million took 3.4 s and 1.3 GB. Each further action adds 8
-bytes for each example, however many scores tie, so a million with 500 actions took 4 GB.
+bytes for each example, however many scores tie, so a million with 500 actions took 4 GB. A maximum
+adds about a byte to that. Wide maximums and the finest step together took about twice as long.
 
 ## What's proved
 
 These hold for every input. The claims are on `fit`, on `cut_at` in edges.stet and in lookup.stet,
-and rules.stet and inputs.stet define their terms.
+and rules.stet, inputs.stet and steps.stet define their terms.
+
+With a step, the sentences marked † suppose that the package finds a multiple in every gap that has
+one. That's only tested, since it rests on how floats are printed and read. With no step, they
+suppose nothing.
 
 - Every call finishes, and none panics.
 - Each finite score is in exactly one band, and the table looks up that one. Equal scores get the
   same action, and a higher score never gets one that was declared earlier.
-- The final, rounded cuts give every band at least its minimum size, and no other cuts that do so
-  cost less on the examples.
+- With the final, rounded cuts, no band is smaller than its minimum or larger than its maximum.
+- With a step, every finite cut and shift prints as a multiple of it. That's checked on every call:
+  a number is only used as a cut once it has passed the check.
+- No other cuts that meet the size limits and the step cost less on the examples.†
 - Rounding a cut moves no example to another band.
 - No new score gets an action that none of the examples got.
 - The total cost, and each band's action, size, counts by outcome and cost, are those that the cuts
   give on the examples.
-- Each cut has a shift to each side that has examples, and it passes just the nearest score. Its
-  `moved`, `extra_cost` and `is_permitted` are those that the shifted cuts give on the examples. No
-  permitted shift shows a saving.
-- Valid input is refused only if no cuts can meet its size limits. The shortfall then gives the
-  position, name and minimum size of the first action that falls short, and the most examples that
-  it could get while the earlier actions get their minimums.
+- Each cut has a shift to each side that has examples, and it moves some. It passes no gap that
+  could hold a cut.† Its `moved`, `extra_cost` and `is_permitted` are those that the shifted cuts
+  give on the examples. No permitted shift shows a saving.
+- Valid input is refused only if no cuts can meet its size limits and its step.† The refusal gives
+  an action's position, name and limits, and sizes outside them that it really could get while the
+  earlier actions meet theirs. It could get none nearer, so it's the first whose limits can't be
+  met.†
 - Bad input is always refused, for a flaw that it really has, at the position that's given.
 
 The proofs rely on the claims of Stet's standard library. They don't limit a call's time or memory,
@@ -94,11 +140,13 @@ so a large enough input can still run out of memory.
 
 ## What's only tested
 
-- A cut is proved to lie in the right gap between scores. That it's the roundest number there is
-  only tested, for both the table and its shifts. So is that a shift past the last example on its
-  side goes to infinity.
+- A cut is proved to lie in the right gap between scores. That it's the roundest number there, or
+  the right one of the step's multiples, is only tested, for both the table and its shifts. So is
+  that a shift past the last example on its side goes to infinity.
 - The lowest of equally cheap cuts are chosen, and the order of the examples makes no difference.
-- The wording of a `Problem` is tested by example.
+- No multiple of the step is missed. steps.tests tries the narrowest gaps, at every decimal place.
+- The wording of a `Problem`, and which of several flaws is reported, are tested by example.
 
-The first two are in tests/model.tests, which compares whole fits and shortfalls with a model that
-tries every set of cuts. Its scores are whole, fractional, negative, tied, neighboring and extreme.
+The first three are in tests/model.tests, which compares whole fits and refusals with a model that
+tries every set of cuts, with and without maximums and steps. Its scores are whole, fractional,
+negative, tied, neighboring and extreme.
