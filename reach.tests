@@ -4,6 +4,8 @@ import ./helpers { limited }
 fn gaps(picture: Str) -> List<Bool> { picture.bytes.map(mark => mark == '|') }
 
 fn reached(picture: Str, actions: [Action]) -> List<List<Int>> {
+  require picture.starts_with("|"), picture.ends_with("|")
+
   can_cut = gaps(picture)
   positions = List.filled_by(can_cut.size, at => at)
   reachable_edges(can_cut, actions).map(edges => positions.filter(at => edges.has(can_cut, at)))
