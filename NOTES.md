@@ -1,7 +1,14 @@
 # Notes
 
 ## Open questions
-None.
+- **What should a sheet do with a cut that needs more places than were asked for?** The ticket asks
+  for two places, or the caller's number. But between 0.371 and 0.372 the cut is 0.372, and a desk
+  that copied 0.37 would move an example, which breaks rules 5 and 6. On a step of 0.25, one place
+  would break rule 8. So for now such a sheet is widened, as "Other rules" says. It could instead be
+  refused, or widen only that cut.
+- **Should a sheet round a cut where that happens to be harmless?** It can only be so with a step.
+  On a step of 0.003, between 0.095 and 0.199, the cut is 0.147, and 0.15 would do too. A fit keeps
+  neither its examples nor its step, so the sheet can't tell. It shows 0.147, as the table has it.
 
 ## Rules that always hold
 1. Examples with equal scores land in the same band.
@@ -14,6 +21,8 @@ None.
    by running my examples through those cuts.
 7. No new score gets an action that none of my examples got.
 8. If I give a step, every finite cut and shift is on it.
+9. The sheet lists each of my actions once, in the order that I declared them.
+10. The sizes and costs on the sheet's lines add up to its total.
 
 ## Other rules
 - The order of the examples makes no difference.
@@ -38,5 +47,10 @@ None.
   minimum, then a step that's out of range, and then one that's too fine.
 - Having no examples is refused, since any table would then be a guess.
 - Two actions may have the same name, as in reject, accept, reject.
+- A sheet never rounds a cut. If one needs more places than I asked for, all of that sheet's cuts get
+  the fewest places that show every one in full, even beyond 15. So they still read alike.
+- A sheet doesn't escape names, so a name with a newline in it takes more than one line.
+- If I build or edit a fit so that its sheet would break rule 9 or 10, the sheet is refused. A number
+  of places that's out of range is reported first.
 - Memory may grow with examples times actions: hundreds of actions on millions of examples aren't
   catered for.
