@@ -19,6 +19,7 @@ import ./rules {
   is_shortfall, misses_no_multiple, total_cost,
 }
 import ./search { cheapest_edges }
+import ./sheet { lines_of }
 import ./shifts { shifts_of }
 import ./steps { is_on_step }
 
@@ -26,6 +27,7 @@ pub type Action = inputs.Action
 pub type Example = inputs.Example
 pub type Misfit = inputs.Misfit
 pub type Problem = inputs.Problem
+pub type SheetProblem = sheet.SheetProblem
 pub type Shift = shifts.Shift
 pub type Shifts = shifts.Shifts
 pub type Shortfall = inputs.Shortfall
@@ -159,6 +161,13 @@ pub fn fit(examples: [Example], actions: [Action], step: F64? = none) -> Fit fai
     bands,
     shifts: cut_shifts,
   }
+}
+
+// Returns a line for each action and then the total, with no newline after the last. Cuts are
+// written to `places` decimal places, which may be from 0 to 15. A cut is never rounded, so if one
+// needs more places than that, they all get as many.
+pub fn Fit.sheet(self, places: Int = 2) -> Text fails SheetProblem {
+  lines_of(self, places).join("\n")
 }
 
 fn cuts_at(ranked: [Example], step: F64?, edges: [Int]) -> List<F64> {

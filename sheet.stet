@@ -1,0 +1,70 @@
+// Words a fit as a sheet for the desk, with a line for each action and then the total.
+
+import ./decimals { Places, fits_in, places_for, written }
+import ./thresholds { Band, Fit }
+
+const max_places = 15
+
+// This is apart from Problem, so that a caller's match on that needs no case that fit never gives.
+pub type SheetProblem =
+  | places_out_of_range
+  | parts_disagree  // Only for a Fit that the caller built or edited.
+
+SheetProblem is Shown {
+  fn text(self) -> Text {
+    match self {
+      :places_out_of_range => "the number of places isn't from 0 to {max_places}"
+      :parts_disagree => "the fit's bands don't match its table, or don't add up to its cost"
+    }
+  }
+}
+
+pub fn lines_of(fitted: Fit, places: Int) -> List<Text> fails SheetProblem {
+  if not (0 <= places <= max_places) { fail :places_out_of_range }
+  if not parts_agree(fitted) { fail :parts_disagree }
+
+  // The desk copies these cuts. One that was rounded could move examples, or leave the step.
+  cuts = fitted.table.cuts
+  shown_places = places_for(cuts, places)
+
+  var lines = List.filled_by(fitted.bands.size, at => {
+    band_line(fitted.bands[at], scores_of(cuts, at, shown_places))
+  })
+
+  lines.push("total: {figures(fitted.bands.sum(band => i128(band.size)), fitted.cost)}")
+  lines
+}
+
+// A Fit's fields are public, so its bands may have been sorted, dropped or changed.
+fn parts_agree(fitted: Fit) -> Bool {
+  if fitted.bands.map(band => band.action) != fitted.table.actions { return false }
+
+  var cost: i128 = 0
+  for band in fitted.bands {
+    if band.size == 0 and band.cost != 0 { return false }  // Its line wouldn't show that cost.
+    cost = cost.checked_add(band.cost) else return false
+  }
+
+  cost == fitted.cost
+}
+
+fn band_line(band: Band, scores: Str) -> Text {
+  if band.size == 0 { return "{band.action}: unused" }
+  "{band.action}: {scores}, {figures(band.size, band.cost)}"
+}
+
+fn figures(size: i128, cost: i128) -> Text { "size {size}, cost {cost}" }
+
+// Says which scores a band takes.
+fn scores_of(cuts: [F64], band: Int, places: Places) -> Text {
+  proved require 0 <= band <= cuts.size, every cut in cuts { fits_in(cut, places) }
+
+  under: Text? = if band > 0 { written(cuts[band - 1], places) } else { none }
+  over: Text? = if band < cuts.size { written(cuts[band], places) } else { none }
+  match (under, over) {
+    (some(low), some(high)) => "{low} to below {high}"
+    (some(low), none) => "{low} and above"
+    (none, some(high)) => "below {high}"
+    (none, none) => "any score"
+  }
+}

@@ -1,0 +1,173 @@
+// Worked examples of the sheet, as a caller sees them.
+
+import thresholds { Action, Example, SheetProblem, fit }
+
+const honest = 0
+const fraud = 1
+
+fn examples_of(pairs: [(F64, Int)]) -> List<Example> {
+  pairs.map(((score, outcome)) => Example { score, outcome })
+}
+
+fn payments() -> List<Example> {
+  examples_of([
+    (0.04, honest),
+    (0.27, honest),
+    (0.36, fraud),
+    (0.58, honest),
+    (0.64, fraud),
+    (0.93, fraud),
+  ])
+}
+
+// Accept, review and reject, with these maximum sizes.
+fn desk(accept: Size? = none, review: Size? = none) -> List<Action> {
+  [
+    Action { name: "accept", costs: [0, 10], max_size: accept },
+    Action { name: "review", costs: [2, 2], max_size: review },
+    Action { name: "reject", costs: [7, 0] },
+  ]
+}
+
+fn accept_or_reject() -> List<Action> { [desk()[0], desk()[2]] }
+
+// The first line of the sheet for one honest score and a higher one that's a fraud.
+fn first_line(low: F64, high: F64, places: Int = 2) -> Text {
+  fit(examples_of([(low, honest), (high, fraud)]), accept_or_reject()).sheet(places).lines()[0]
+}
+
+test "a sheet has a line for each action, and then the total" {
+  expect fit(payments(), desk()).sheet() == """
+    accept: below 0.30, size 2, cost 0
+    review: 0.30 to below 0.60, size 2, cost 4
+    reject: 0.60 and above, size 2, cost 0
+    total: size 6, cost 4
+    """
+}
+
+test "the caller may ask for 0 to 15 places" {
+  fitted = fit(payments(), desk())
+  expect fitted.sheet(15).lines()[0] == "accept: below 0.300000000000000, size 2, cost 0"
+  expect fitted.sheet(each(-1, 16, Int.min_value(), Int.max_value())) fails :places_out_of_range
+}
+
+test "an unused action has only its name" {
+  expect fit(payments(), desk(review: 1)).sheet() == """
+    accept: below 0.30, size 2, cost 0
+    review: unused
+    reject: 0.30 and above, size 4, cost 7
+    total: size 6, cost 7
+    """
+}
+
+test "cuts on a step are padded too" {
+  expect fit(payments(), desk(), step: 0.25).sheet(places: 3) == """
+    accept: below 0.250, size 1, cost 0
+    review: 0.250 to below 0.750, size 4, cost 8
+    reject: 0.750 and above, size 1, cost 0
+    total: size 6, cost 8
+    """
+}
+
+test "an infinite cut isn't shown" {
+  expect fit(payments(), desk(accept: 0)).sheet() == """
+    accept: unused
+    review: below 0.60, size 4, cost 8
+    reject: 0.60 and above, size 2, cost 0
+    total: size 6, cost 8
+    """
+}
+
+test "an action with no finite cut takes any score" {
+  examples = examples_of([(0.31, honest), (0.39, honest)])
+  expect fit(examples, accept_or_reject()).sheet() == """
+    accept: any score, size 2, cost 0
+    reject: unused
+    total: size 2, cost 0
+    """
+
+  expect fit(examples, desk()[2..]).sheet() == """
+    reject: any score, size 2, cost 14
+    total: size 2, cost 14
+    """
+}
+
+test "with 0 places a whole number has no point, and a gain has a minus sign" {
+  (repaid, defaulted) = (0, 1)
+  actions = [Action { name: "decline", costs: [0, 0] }, Action { name: "lend", costs: [-40, 100] }]
+  expect fit(examples_of([(580.0, defaulted), (640.0, repaid)]), actions).sheet(places: 0) == """
+    decline: below 600, size 1, cost 0
+    lend: 600 and above, size 1, cost -40
+    total: size 2, cost -40
+    """
+}
+
+test "a cut may be negative, zero or huge" {
+  expect first_line(-0.31, -0.3) == "accept: below -0.30, size 1, cost 0"
+  expect first_line(-1.0, 1.0) == "accept: below 0.00, size 1, cost 0"
+  expect first_line(0.0, 1e23) == "accept: below 100000000000000000000000.00, size 1, cost 0"
+}
+
+test "a cut that needs more places gets them, since rounding it would move an example" {
+  expect first_line(0.371, 0.372) == "accept: below 0.372, size 1, cost 0"
+  expect first_line(-0.002, -0.001) == "accept: below -0.001, size 1, cost 0"
+  expect first_line(0.27, 0.36, places: 0) == "accept: below 0.3, size 1, cost 0"
+  expect first_line(0.3, 0.30000000000000004, places: 15)
+    == "accept: below 0.30000000000000004, size 1, cost 0"
+}
+
+test "the other cuts are widened with it, so that they read alike" {
+  var examples = payments()
+  examples[1].score = 0.352
+  examples[2].score = 0.358
+  expect fit(examples, desk()).sheet() == """
+    accept: below 0.355, size 2, cost 0
+    review: 0.355 to below 0.600, size 2, cost 4
+    reject: 0.600 and above, size 2, cost 0
+    total: size 6, cost 4
+    """
+}
+
+test "a cut isn't rounded off its step" {
+  fitted = fit(examples_of([(0.1, honest), (0.4, fraud)]), accept_or_reject(), step: 0.25)
+  expect fitted.sheet(places: 1).lines()[0] == "accept: below 0.25, size 1, cost 0"
+}
+
+test "names appear as they were given" {
+  name = each("", "total", " prüfen: \"ja\" ", "two\nlines")
+  var actions = accept_or_reject()
+  for edit action in actions { action.name = name }
+  expect fit(examples_of([(0.2, honest), (0.8, fraud)]), actions).sheet() == """
+    {name}: below 0.50, size 1, cost 0
+    {name}: 0.50 and above, size 1, cost 0
+    total: size 2, cost 0
+    """
+}
+
+test "a cost that's too large for an Int is written in full" {
+  actions = [Action { name: "lend", costs: [Int.min_value(), Int.min_value()] }]
+  expect fit(payments(), actions).sheet() == """
+    lend: any score, size 6, cost -55340232221128654848
+    total: size 6, cost -55340232221128654848
+    """
+}
+
+test "a fit that was edited until its parts disagree is refused" {
+  var fitted = fit(payments(), desk())
+  match each(0..5) {
+    0 => fitted.bands.reverse()
+    1 => _ = fitted.bands.pop()
+    2 => fitted.cost += 1
+    3 => fitted.bands[1].size = 0
+    else => fitted.bands[0].cost = i128.max_value()
+  }
+
+  expect fitted.sheet() fails :parts_disagree
+  expect fitted.sheet(16) fails :places_out_of_range
+}
+
+test "a refusal prints as a sentence" {
+  expect "{SheetProblem.places_out_of_range}" == "the number of places isn't from 0 to 15"
+  expect "{SheetProblem.parts_disagree}"
+    == "the fit's bands don't match its table, or don't add up to its cost"
+}
