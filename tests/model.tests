@@ -326,3 +326,78 @@ test "the table's cuts and the shifts' are as round as their gaps and the step a
     for cut in fitted.table.cuts + lower + higher { expect cut.bits() == case.rounded(cut).bits() }
   }
 }
+
+// What a desk would copy from an action's line. The cuts are as they're written.
+data Rule { from: Text?, below: Text?, size: Int, cost: Int }
+
+fn number_after(label: Str, text: Str) -> Int {
+  text.strip_prefix(label)?.to_int() else panic("a number follows the label")
+}
+
+// Returns none for an unused action.
+fn read_rule(line: Str) -> Rule? {
+  match line.replace(": ", ", ").split_text(", ").list() {
+    [_, "unused"] => none
+    [_, scores, size, cost] => {
+      (from, below): (Text?, Text?) = match scores.words().list() {
+        ["any", "score"] => (none, none)
+        ["below", high] => (none, high)
+        [low, "and", "above"] => (low, none)
+        [low, "to", "below", high] => (low, high)
+        else => panic("the scores are in one of four forms")
+      }
+
+      Rule { from, below, size: number_after("size ", size), cost: number_after("cost ", cost) }
+    }
+    else => panic("a line has two parts or four")
+  }
+}
+
+fn read_cut(text: Str) -> F64 { text.to_float() else panic("a cut is a number") }
+
+fn Rule.takes(self, score: F64) -> Bool {
+  not (@from is some(low) and score < read_cut(low))
+    and not (@below is some(high) and score >= read_cut(high))
+}
+
+test "a desk that copies the sheet gets the table's cuts, and the figures it was shown" (
+  seed: u64,
+) {
+  for number, case in random_cases(seed) {
+    fitted = fit(case.examples, case.actions, case.step_size()) catch :band_too_small(_)
+        | :no_size_fits(_) {
+      continue
+    }
+
+    places = number % 16
+    sheet = fitted.sheet(places)
+    lines = sheet.split('\n').list()
+    expect lines.size == case.actions.size + 1
+
+    var cuts = List<Text>(), size = 0, cost = 0
+    for at, action in case.actions {
+      expect lines[at].starts_with("{action.name}: ")
+      expect (read_rule(lines[at]) is none) == (case.size(fitted.table.cuts, at) == 0)
+      rule = read_rule(lines[at]) else continue
+      members = case.examples.filter(example => rule.takes(example.score))
+      expect rule.size == members.size
+      expect rule.cost == members.sum(example => action.costs[example.outcome])
+      expect rule.from == cuts.last()
+      if rule.below is some(high) {
+        expect read_cut(high) == fitted.table.cuts[at]
+        cuts.push(high)
+      }
+
+      size += rule.size
+      cost += rule.cost
+    }
+
+    expect size == case.examples.size and lines.last() == "total: size {size}, cost {cost}"
+
+    // The cuts read alike, and have more places than were asked for only if one needs them.
+    fractions = cuts.map(cut => Text(cut.cut('.').1 else ""))
+    expect fractions.all(fraction => fraction.size == fractions[0].size >= places)
+    expect fractions.all(fraction => fraction.size == places)
+      or fractions.any(fraction => not fraction.ends_with("0"))
+  }
+}
