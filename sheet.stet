@@ -20,6 +20,32 @@ SheetProblem is Shown {
 }
 
 pub fn lines_of(fitted: Fit, places: Int) -> List<Text> fails SheetProblem {
+  claim (fails :places_out_of_range) == not (0 <= places <= 15)
+  claim succeeds == (0 <= places <= 15 and is_consistent(fitted))
+
+  // Each of the table's actions has one line, in order, and the total follows them.
+  claim if succeeds { result.size == fitted.table.actions.size + 1 }
+  claim if succeeds {
+    every at, name in fitted.table.actions { result[at].starts_with("{name}: ") }
+  }
+
+  // Each line shows its band's size and cost, or else both are 0. The total shows their sums.
+  claim if succeeds {
+    every at, band in fitted.bands {
+      if band.size == 0 {
+        result[at] == "{band.action}: unused" and band.cost == 0
+      } else {
+        result[at].ends_with(", size {i128(band.size)}, cost {band.cost}")
+      }
+    }
+  }
+
+  claim if succeeds {
+    spec size = i128(fitted.bands.sum(band => band.size))
+    spec cost = i128(fitted.bands.sum(band => band.cost))
+    result[result.size - 1] == "total: size {size}, cost {cost}"
+  }
+
   if not (0 <= places <= max_places) { fail :places_out_of_range }
   if not parts_agree(fitted) { fail :parts_disagree }
 
@@ -37,10 +63,14 @@ pub fn lines_of(fitted: Fit, places: Int) -> List<Text> fails SheetProblem {
 
 // A Fit's fields are public, so its bands may have been sorted, dropped or changed.
 fn parts_agree(fitted: Fit) -> Bool {
+  claim result == is_consistent(fitted)
+
   if fitted.bands.map(band => band.action) != fitted.table.actions { return false }
 
   var cost: i128 = 0
-  for band in fitted.bands {
+  for at, band in fitted.bands {
+    invariant cost == fitted.bands[..at].sum(earlier => earlier.cost)
+
     if band.size == 0 and band.cost != 0 { return false }  // Its line wouldn't show that cost.
     cost = cost.checked_add(band.cost) else return false
   }
@@ -67,4 +97,16 @@ fn scores_of(cuts: [F64], band: Int, places: Places) -> Text {
     (none, some(high)) => "below {high}"
     (none, none) => "any score"
   }
+}
+
+// The bands are those of the table's actions, and their costs add up to the fit's without overflow.
+pub spec fn is_consistent(fitted: Fit) -> Bool {
+  fitted.bands.size == fitted.table.actions.size
+    and (every at, band in fitted.bands {
+      band.action == fitted.table.actions[at] and if band.size == 0 { band.cost == 0 }
+    })
+    and (every count in 0..fitted.bands.size + 1 {
+      i128.min_value() <= fitted.bands[..count].sum(band => band.cost) <= i128.max_value()
+    })
+    and fitted.cost == fitted.bands.sum(band => band.cost)
 }

@@ -19,7 +19,7 @@ import ./rules {
   is_shortfall, misses_no_multiple, total_cost,
 }
 import ./search { cheapest_edges }
-import ./sheet { lines_of }
+import ./sheet { is_consistent, lines_of }
 import ./shifts { shifts_of }
 import ./steps { is_on_step }
 
@@ -95,6 +95,9 @@ pub fn fit(examples: [Example], actions: [Action], step: F64? = none) -> Fit fai
     if succeeds and result.table.band_of(score) is some(at) { result.bands[at].size > 0 }
   }
 
+  // The fit can be printed as a sheet.
+  claim if succeeds { is_consistent(result) }
+
   // Valid input is only refused for its size limits, and only if no cuts meet them.
   claim is_valid(examples, actions, step)
     == (succeeds or fails :band_too_small(_) | :no_size_fits(_))
@@ -167,6 +170,9 @@ pub fn fit(examples: [Example], actions: [Action], step: F64? = none) -> Fit fai
 // written to `places` decimal places, which may be from 0 to 15. A cut is never rounded, so if one
 // needs more places than that, they all get as many.
 pub fn Fit.sheet(self, places: Int = 2) -> Text fails SheetProblem {
+  claim succeeds == (0 <= places <= 15 and is_consistent(self))
+  claim if succeeds { result == lines_of(self, places).join("\n") }
+
   lines_of(self, places).join("\n")
 }
 
