@@ -3,7 +3,8 @@
 A Stet package that chooses the cuts that turn a score into ordered actions, such as accept, review
 and reject. Give it past scores with their true outcomes, what each action costs for each outcome,
 and how small or large each band may be. It returns the cheapest lookup table, with its cuts on
-round numbers or on a step of yours, each band's counts, and the cost of shifting each cut.
+round numbers or on a step of yours, each band's counts, and the cost of shifting each cut. It can
+print the table as a sheet for the desk.
 
 ## Using it
 
@@ -79,6 +80,31 @@ Console.print("cuts {limited.table.cuts} cost {limited.cost}")  // cuts [0.25, 0
 Steps and scores count as the decimals that they print as. A gap between scores that holds no
 multiple can't hold a cut, so those scores share a band, and a shift may pass several at once.
 
+### A sheet for the desk
+
+`Console.print(fitted.sheet())` prints the first example's fit as text to read and copy:
+
+```text
+accept: below 0.30, size 2, cost 0
+review: 0.30 to below 0.60, size 2, cost 4
+reject: 0.60 and above, size 2, cost 0
+total: size 6, cost 4
+```
+
+No newline follows the last line, and shifts aren't shown. An action that got no examples reads
+`review: unused`, and one with no finite cut on either side takes `any score`.
+
+Cuts have two decimal places, or any number from 0 to 15 that you ask for, as in
+`fitted.sheet(places: 0)`. **A cut is never rounded,** since the desk's copy could then move examples
+or leave your step. If one needs more places, they all get as many: cuts of 0.355 and 0.6 are shown
+as 0.355 and 0.600. To keep to two places, fit with `step: 0.01`.
+
+`sheet` fails with a `SheetProblem`, which prints as a sentence:
+
+- `:places_out_of_range` means that the number of places isn't from 0 to 15.
+- `:parts_disagree` is only for a `Fit` that you built or edited, whose bands don't match its
+  table's actions or don't add up to its cost.
+
 ### When a fit is refused
 
 `fit` fails with a `Problem`, which prints as a sentence. Positions count from 0.
@@ -108,8 +134,8 @@ adds about a byte to that. Wide maximums and the finest step together took about
 
 ## What's proved
 
-These hold for every input. The claims are on `fit`, on `cut_at` in edges.stet and in lookup.stet,
-and rules.stet, inputs.stet and steps.stet define their terms.
+These hold for every input. The claims are on `fit` and `Fit.sheet`, on `cut_at` in edges.stet, and
+in lookup.stet and sheet.stet. rules.stet, inputs.stet and steps.stet define their terms.
 
 With a step, the sentences marked † suppose that the package finds a multiple in every gap that has
 one. That's only tested, since it rests on how floats are printed and read. With no step, they
@@ -134,6 +160,9 @@ suppose nothing.
   earlier actions meet theirs. It could get none nearer, so it's the first whose limits can't be
   met.†
 - Bad input is always refused, for a flaw that it really has, at the position that's given.
+- A sheet has one line for each action, which starts with its name, in the declared order. Each line
+  shows its band's size and cost, or "unused" for an empty band, and the last line shows their sums.
+- The sheet of a fit that `fit` returned is refused just when the places aren't from 0 to 15.
 
 The proofs rely on the claims of Stet's standard library. They don't limit a call's time or memory,
 so a large enough input can still run out of memory.
@@ -145,8 +174,11 @@ so a large enough input can still run out of memory.
   that a shift past the last example on its side goes to infinity.
 - The lowest of equally cheap cuts are chosen, and the order of the examples makes no difference.
 - No multiple of the step is missed. steps.tests tries the narrowest gaps, at every decimal place.
-- The wording of a `Problem`, and which of several flaws is reported, are tested by example.
+- A sheet shows the table's own cuts, in full and to the right number of places, with the right
+  words around them. Random sheets are read back, and the examples are run through what they say.
+- The wording of a `Problem` or a `SheetProblem`, and which of several flaws is reported, are tested
+  by example.
 
-The first three are in tests/model.tests, which compares whole fits and refusals with a model that
+The first four are in tests/model.tests, which compares whole fits and refusals with a model that
 tries every set of cuts, with and without maximums and steps. Its scores are whole, fractional,
 negative, tied, neighboring and extreme.
