@@ -4,8 +4,8 @@
 - **What should a sheet do with a cut that needs more places than were asked for?** The ticket asks
   for two places, or the caller's number. But between 0.371 and 0.372 the cut is 0.372, and a desk
   that copied 0.37 would move an example, which breaks rules 5 and 6. On a step of 0.25, one place
-  would break rule 8. So for now such a sheet is widened, as "Other rules" says. It could instead be
-  refused, or widen only that cut.
+  would break rule 8. So for now all of such a sheet's cuts get more places, and still read alike.
+  It could instead be refused, or widen only that cut.
 - **Should a sheet round a cut where that happens to be harmless?** It can only be so with a step.
   On a step of 0.003, between 0.095 and 0.199, the cut is 0.147, and 0.15 would do too. A fit keeps
   neither its examples nor its step, so the sheet can't tell. It shows 0.147, as the table has it.
@@ -47,10 +47,8 @@
   minimum, then a step that's out of range, and then one that's too fine.
 - Having no examples is refused, since any table would then be a guess.
 - Two actions may have the same name, as in reject, accept, reject.
-- A sheet never rounds a cut. If one needs more places than I asked for, all of that sheet's cuts get
-  the fewest places that show every one in full, even beyond 15. So they still read alike.
+- A sheet that's widened gets the fewest places that show every cut in full, even beyond 15.
 - A sheet doesn't escape names, so a name with a newline in it takes more than one line.
-- If I build or edit a fit so that its sheet would break rule 9 or 10, the sheet is refused. A number
-  of places that's out of range is reported first.
+- A number of places that's out of range is reported before a fit whose parts disagree.
 - Memory may grow with examples times actions: hundreds of actions on millions of examples aren't
   catered for.

@@ -95,9 +95,9 @@ No newline follows the last line, and shifts aren't shown. An action that got no
 `review: unused`, and one with no finite cut on either side takes `any score`.
 
 Cuts have two decimal places, or any number from 0 to 15 that you ask for, as in
-`fitted.sheet(places: 0)`. **A cut is never rounded,** since the desk's copy could then move examples
-or leave your step. If one needs more places, they all get as many: cuts of 0.355 and 0.6 are shown
-as 0.355 and 0.600. To keep to two places, fit with `step: 0.01`.
+`fitted.sheet(places: 0)`. **A cut is never rounded,** since the desk's copy could then move
+examples or leave your step. If one needs more places, they all get as many: cuts of 0.355 and 0.6
+are shown as 0.355 and 0.600. To keep to two places, fit with `step: 0.01`.
 
 `sheet` fails with a `SheetProblem`, which prints as a sentence:
 
@@ -134,8 +134,8 @@ adds about a byte to that. Wide maximums and the finest step together took about
 
 ## What's proved
 
-These hold for every input. The claims are on `fit` and `Fit.sheet`, on `cut_at` in edges.stet, and
-in lookup.stet and sheet.stet. rules.stet, inputs.stet and steps.stet define their terms.
+These hold for every input. The claims are on `fit` and `Fit.sheet`, on `cut_at` in edges.stet,
+and in lookup.stet and sheet.stet. rules.stet, inputs.stet and steps.stet define their terms.
 
 With a step, the sentences marked † suppose that the package finds a multiple in every gap that has
 one. That's only tested, since it rests on how floats are printed and read. With no step, they
