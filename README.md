@@ -134,38 +134,41 @@ adds about a byte to that. Wide maximums and the finest step together took about
 
 ## What's proved
 
-These hold for every input. The claims are on `fit` and `Fit.sheet`, on `cut_at` in edges.stet,
-and in lookup.stet and sheet.stet. rules.stet, inputs.stet and steps.stet define their terms.
-
-With a step, the sentences marked † suppose that the package finds a multiple in every gap that has
-one. That's only tested, since it rests on how floats are printed and read. With no step, they
-suppose nothing.
+With no step, all of these are proved for every input. With a step, the sentences marked † also rely
+on the package never missing a multiple of the step between two scores, which is only tested.
 
 - Every call finishes, and none panics.
 - Each finite score is in exactly one band, and the table looks up that one. Equal scores get the
   same action, and a higher score never gets one that was declared earlier.
-- With the final, rounded cuts, no band is smaller than its minimum or larger than its maximum.
+- No band is smaller than its minimum or larger than its maximum.
 - With a step, every finite cut and shift prints as a multiple of it. That's checked on every call:
   a number is only used as a cut once it has passed the check.
 - No other cuts that meet the size limits and the step cost less on the examples.†
-- Rounding a cut moves no example to another band.
+- Putting a cut on a round number moves no example to another band.
 - No new score gets an action that none of the examples got.
 - The total cost, and each band's action, size, counts by outcome and cost, are those that the cuts
   give on the examples.
-- Each cut has a shift to each side that has examples, and it moves some. It passes no gap that
-  could hold a cut.† Its `moved`, `extra_cost` and `is_permitted` are those that the shifted cuts
-  give on the examples. No permitted shift shows a saving.
-- Valid input is refused only if no cuts can meet its size limits and its step.† The refusal gives
-  an action's position, name and limits, and sizes outside them that it really could get while the
-  earlier actions meet theirs. It could get none nearer, so it's the first whose limits can't be
-  met.†
+- Each cut has a shift to each side that has examples. A shift moves at least one example, and no
+  smaller move is possible.†
+- A shift's `moved`, `extra_cost` and `is_permitted` are those that the shifted cuts give on the
+  examples. No permitted shift shows a saving.
+- Valid input is refused only if no cuts can meet its size limits and its step.†
+- Such a refusal names the first action whose limits can't be met, and the nearest sizes that it
+  could get while the earlier actions meet theirs.†
 - Bad input is always refused, for a flaw that it really has, at the position that's given.
-- A sheet has one line for each action, which starts with its name, in the declared order. Each line
-  shows its band's size and cost, or "unused" for an empty band, and the last line shows their sums.
-- The sheet of a fit that `fit` returned is refused just when the places aren't from 0 to 15.
+- A sheet lists each action once, by name, in the declared order. It shows that band's size and
+  cost, or "unused" for an empty band, and ends with their sums. The cuts that it shows, and words
+  such as "below", are only tested.
+- An unedited fit always gives a sheet for 0 to 15 places. Any other number is refused.
+
+The sizes and costs are proved right for a fit as `fit` returned it. If you change its table's cuts,
+as when you make a shift, its sheet shows the new cuts with the old sizes and costs, and no warning.
 
 The proofs rely on the claims of Stet's standard library. They don't limit a call's time or memory,
 so a large enough input can still run out of memory.
+
+The claims are on `fit` and `Fit.sheet`, on `cut_at` in edges.stet, and in lookup.stet and
+sheet.stet. Their terms are defined in rules.stet, inputs.stet and steps.stet.
 
 ## What's only tested
 
