@@ -1,6 +1,6 @@
 // Worked examples of the sheet, as a caller sees them.
 
-import thresholds { Action, Example, SheetProblem, fit }
+import thresholds { Action, Example, SheetProblem, Table, fit }
 
 const honest = 0
 const fraud = 1
@@ -149,6 +149,18 @@ test "a cost that's too large for an Int is written in full" {
   expect fit(payments(), actions).sheet() == """
     lend: any score, size 6, cost -55340232221128654848
     total: size 6, cost -55340232221128654848
+    """
+}
+
+test "a table that's rebuilt with other cuts looks up by them, and leaves the fit's sheet alone" {
+  fitted = fit(payments(), desk())
+  rebuilt = Table.of(fitted.table.actions, [0.3, 0.8]) else panic("the cuts are in order")
+  expect rebuilt.action_for(0.64) == "review" and rebuilt.action_for(0.8) == "reject"
+  expect fitted.sheet() == """
+    accept: below 0.30, size 2, cost 0
+    review: 0.30 to below 0.60, size 2, cost 4
+    reject: 0.60 and above, size 2, cost 0
+    total: size 6, cost 4
     """
 }
 
