@@ -60,4 +60,18 @@ refused 'fitted.table = table_with(0.3, 0.3)'
 refused 'fitted.table = table_with(0.35, 0.6)'
 refused 'fitted = fit_payments(most_reviews: 1); fitted.table = table_with(0.3, 0.5)'
 
+# Whichever part is changed, and however, the figures would no longer be those of the cuts.
+for part in table cost bands shifts; do
+  refused "fitted.$part = fit_payments(most_reviews: 1).$part"
+  refused "_ = replace(edit fitted.$part, fit_payments(most_reviews: 1).$part)"
+  refused "fitted = Fit { ..fit_payments(most_reviews: 1), $part: fitted.$part }"
+done
+
+refused 'fitted.table.cuts[1] = 0.8'
+refused 'fitted.bands[1].size = 3'
+refused 'fitted.bands[0].cost += 1; fitted.bands[1].cost -= 1'
+refused 'fitted.bands.reverse()'
+refused '_ = fitted.bands.pop()'
+refused 'fitted = Fit { table: table_with(0.3, 0.8), cost: 4, bands: fitted.bands, shifts: [] }'
+
 exit $status
