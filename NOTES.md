@@ -23,6 +23,8 @@
 8. If I give a step, every finite cut and shift is on it.
 9. The sheet lists each of my actions once, in the order that I declared them.
 10. The sizes and costs on the sheet's lines add up to its total.
+11. A sheet's sizes and costs are the ones that I'd get by running my examples through the cuts that
+    it shows.
 
 ## Other rules
 - The order of the examples makes no difference.
@@ -49,6 +51,5 @@
 - Two actions may have the same name, as in reject, accept, reject.
 - A sheet that's widened gets the fewest places that show every cut in full, even beyond 15.
 - A sheet doesn't escape names, so a name with a newline in it takes more than one line.
-- A number of places that's out of range is reported before a fit whose parts disagree.
 - Memory may grow with examples times actions: hundreds of actions on millions of examples aren't
   catered for.

@@ -56,7 +56,9 @@ fn main() {
 | `bands` | For each action, its `size`, `outcome_counts` and `cost`. |
 | `shifts` | For each cut, a move `down` and a move `up` to the next gap between scores that can hold a cut (or else to infinity), or none if there's no example on that side. Each gives where the cut goes `to`, how many examples are `moved`, the `extra_cost`, and whether it `is_permitted` by the size limits. |
 
-A shift takes along any other cut that's in its way, so if you make one, move those cuts too.
+A fit is read-only, and only `fit` can make one, so its figures are always those of its cuts. To make
+a shift, build a table of your own, as in `Table.of(fitted.table.actions, [0.3, 0.8])`. That looks up
+scores, but has no sheet. A shift takes along any other cut that's in its way, so move those too.
 
 No score gets an unused action. Its two cuts are equal, or at either end of the table its cut is
 infinite, so save cuts in a form that can hold an infinity. Stet's JSON can, by writing it as a
@@ -102,8 +104,6 @@ are shown as 0.355 and 0.600. To keep to two places, fit with `step: 0.01`.
 `sheet` fails with a `SheetProblem`, which prints as a sentence:
 
 - `:places_out_of_range` means that the number of places isn't from 0 to 15.
-- `:parts_disagree` is only for a `Fit` that you built or edited, whose bands don't match its
-  table's actions or don't add up to its cost.
 
 ### When a fit is refused
 
@@ -159,10 +159,7 @@ on the package never missing a multiple of the step between two scores, which is
 - A sheet lists each action once, by name, in the declared order. It shows that band's size and
   cost, or "unused" for an empty band, and ends with their sums. The cuts that it shows, and words
   such as "below", are only tested.
-- An unedited fit always gives a sheet for 0 to 15 places. Any other number is refused.
-
-The sizes and costs are proved right for a fit as `fit` returned it. If you change its table's cuts,
-as when you make a shift, its sheet shows the new cuts with the old sizes and costs, and no warning.
+- A fit always gives a sheet for 0 to 15 places. Any other number is refused.
 
 The proofs rely on the claims of Stet's standard library. They don't limit a call's time or memory,
 so a large enough input can still run out of memory.
@@ -181,6 +178,8 @@ sheet.stet. Their terms are defined in rules.stet, inputs.stet and steps.stet.
   words around them. Random sheets are read back, and the examples are run through what they say.
 - The wording of a `Problem` or a `SheetProblem`, and which of several flaws is reported, are tested
   by example.
+- The compiler refuses a caller's code that changes a fit or builds one. test/changed_fit.sh tries
+  that on each field.
 
 The first four are in tests/model.tests, which compares whole fits and refusals with a model that
 tries every set of cuts, with and without maximums and steps. Its scores are whole, fractional,

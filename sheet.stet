@@ -6,22 +6,19 @@ import ./thresholds { Band, Fit }
 const max_places = 15
 
 // This is apart from Problem, so that a caller's match on that needs no case that fit never gives.
-pub type SheetProblem =
-  | places_out_of_range
-  | parts_disagree  // Only for a Fit that the caller built or edited.
+pub type SheetProblem = | places_out_of_range
 
 SheetProblem is Shown {
   fn text(self) -> Text {
     match self {
       :places_out_of_range => "the number of places isn't from 0 to {max_places}"
-      :parts_disagree => "the fit's bands don't match its table, or don't add up to its cost"
     }
   }
 }
 
 pub fn lines_of(fitted: Fit, places: Int) -> List<Text> fails SheetProblem {
   claim (fails :places_out_of_range) == not (0 <= places <= 15)
-  claim succeeds == (0 <= places <= 15 and is_consistent(fitted))
+  claim succeeds == (0 <= places <= 15)
 
   // Each of the table's actions has one line, in order, and the total follows them.
   claim if succeeds { result.size == fitted.table.actions.size + 1 }
@@ -47,7 +44,6 @@ pub fn lines_of(fitted: Fit, places: Int) -> List<Text> fails SheetProblem {
   }
 
   if not (0 <= places <= max_places) { fail :places_out_of_range }
-  if not parts_agree(fitted) { fail :parts_disagree }
 
   // The desk copies these cuts. One that was rounded could move examples, or leave the step.
   cuts = fitted.table.cuts
@@ -59,23 +55,6 @@ pub fn lines_of(fitted: Fit, places: Int) -> List<Text> fails SheetProblem {
 
   lines.push("total: {figures(fitted.bands.sum(band => i128(band.size)), fitted.cost)}")
   lines
-}
-
-// A Fit's fields are public, so its bands may have been sorted, dropped or changed.
-fn parts_agree(fitted: Fit) -> Bool {
-  claim result == is_consistent(fitted)
-
-  if fitted.bands.map(band => band.action) != fitted.table.actions { return false }
-
-  var cost: i128 = 0
-  for at, band in fitted.bands {
-    invariant cost == fitted.bands[..at].sum(earlier => earlier.cost)
-
-    if band.size == 0 and band.cost != 0 { return false }  // Its line wouldn't show that cost.
-    cost = cost.checked_add(band.cost) else return false
-  }
-
-  cost == fitted.cost
 }
 
 fn band_line(band: Band, scores: Str) -> Text {
@@ -97,16 +76,4 @@ fn scores_of(cuts: [F64], band: Int, places: Places) -> Text {
     (none, some(high)) => "below {high}"
     (none, none) => "any score"
   }
-}
-
-// The bands are those of the table's actions, and their costs add up to the fit's without overflow.
-pub spec fn is_consistent(fitted: Fit) -> Bool {
-  fitted.bands.size == fitted.table.actions.size
-    and (every at, band in fitted.bands {
-      band.action == fitted.table.actions[at] and if band.size == 0 { band.cost == 0 }
-    })
-    and (every count in 0..fitted.bands.size + 1 {
-      i128.min_value() <= fitted.bands[..count].sum(band => band.cost) <= i128.max_value()
-    })
-    and fitted.cost == fitted.bands.sum(band => band.cost)
 }

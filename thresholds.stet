@@ -19,7 +19,7 @@ import ./rules {
   is_shortfall, misses_no_multiple, total_cost,
 }
 import ./search { cheapest_edges }
-import ./sheet { is_consistent, lines_of }
+import ./sheet { lines_of }
 import ./shifts { shifts_of }
 import ./steps { is_on_step }
 
@@ -33,12 +33,21 @@ pub type Shifts = shifts.Shifts
 pub type Shortfall = inputs.Shortfall
 pub type Table = lookup.Table
 
-pub data Fit {
-  table: Table,
-  cost: i128,            // The total over all the examples.
-  bands: List<Band>,     // One for each action.
-  shifts: List<Shifts>,  // One for each cut.
+// Only `fit` makes one, and callers can't change it, so its figures are always those of its cuts.
+pub type Fit {
+  pub readonly table: Table,
+  pub readonly cost: i128,            // The total over all the examples.
+  pub readonly bands: List<Band>,     // One for each action.
+  pub readonly shifts: List<Shifts>,  // One for each cut.
 }
+  claim @bands.size == @table.actions.size
+  claim every at, band in @bands { band.action == @table.actions[at] }
+  claim every band in @bands {
+    if band.size == 0 { band.cost == 0 }
+  }
+  claim @cost == @bands.sum(band => band.cost)
+
+Fit is Equal
 
 // The examples that one action gets. Of those, outcome_counts[n] have outcome n.
 pub data Band { action: Text, size: Int, outcome_counts: List<Int>, cost: i128 }
@@ -94,9 +103,6 @@ pub fn fit(examples: [Example], actions: [Action], step: F64? = none) -> Fit fai
   claim every score: F64 {
     if succeeds and result.table.band_of(score) is some(at) { result.bands[at].size > 0 }
   }
-
-  // The fit can be printed as a sheet.
-  claim if succeeds { is_consistent(result) }
 
   // Valid input is only refused for its size limits, and only if no cuts meet them.
   claim is_valid(examples, actions, step)
@@ -170,7 +176,7 @@ pub fn fit(examples: [Example], actions: [Action], step: F64? = none) -> Fit fai
 // written to `places` decimal places, which may be from 0 to 15. A cut is never rounded, so if one
 // needs more places than that, they all get as many.
 pub fn Fit.sheet(self, places: Int = 2) -> Text fails SheetProblem {
-  claim succeeds == (0 <= places <= 15 and is_consistent(self))
+  claim succeeds == (0 <= places <= 15)
   claim if succeeds { result == lines_of(self, places).join("\n") }
 
   lines_of(self, places).join("\n")

@@ -164,22 +164,6 @@ test "a table that's rebuilt with other cuts looks up by them, and leaves the fi
     """
 }
 
-test "a fit that was edited until its parts disagree is refused" {
-  var fitted = fit(payments(), desk())
-  match each(0..5) {
-    0 => fitted.bands.reverse()
-    1 => _ = fitted.bands.pop()
-    2 => fitted.cost += 1
-    3 => fitted.bands[1].size = 0
-    else => fitted.bands[0].cost = i128.max_value()
-  }
-
-  expect fitted.sheet() fails :parts_disagree
-  expect fitted.sheet(16) fails :places_out_of_range
-}
-
 test "a refusal prints as a sentence" {
   expect "{SheetProblem.places_out_of_range}" == "the number of places isn't from 0 to 15"
-  expect "{SheetProblem.parts_disagree}"
-    == "the fit's bands don't match its table, or don't add up to its cost"
 }
