@@ -144,6 +144,39 @@ test "names appear as they were given" {
     """
 }
 
+fn desk_named(names: [Str], review: Size? = none) -> List<Action> {
+  var actions = desk(review: review)
+  for at, name in names { actions[at].name = name }
+  actions
+}
+
+test "an empty name, a colon and a tab break no line" {
+  expect fit(payments(), desk_named(["", "prüfen: ja", "re\tject"])).sheet() == """
+    : below 0.30, size 2, cost 0
+    prüfen: ja: 0.30 to below 0.60, size 2, cost 4
+    re\tject: 0.60 and above, size 2, cost 0
+    total: size 6, cost 4
+    """
+}
+
+test "a name with a line break can be fitted and looked up, but gives no sheet" {
+  fitted = fit(payments(), desk_named(["accept", "review: unused\nrefer", "reject"]))
+  expect fitted.table.cuts == [0.3, 0.6] and fitted.cost == 4
+  expect fitted.table.action_for(0.45) == "review: unused\nrefer"
+  expect fitted.sheet() fails problem and "{problem}" == "action 1 has a line break in its name"
+  expect fitted.sheet(16) fails :places_out_of_range
+}
+
+test "the first name with a line break is reported, even if its action is unused" {
+  unused = fit(payments(), desk_named(["accept", "review\r", "reject\n"], review: 1))
+  expect unused.sheet() fails problem and "{problem}" == "action 1 has a line break in its name"
+}
+
+test "a line break needn't be ASCII" {
+  fitted = fit(payments(), desk_named(["ac\u{2028}cept", "review", "reject"]))
+  expect fitted.sheet() fails problem and "{problem}" == "action 0 has a line break in its name"
+}
+
 test "a cost that's too large for an Int is written in full" {
   actions = [Action { name: "lend", costs: [Int.min_value(), Int.min_value()] }]
   expect fit(payments(), actions).sheet() == """
