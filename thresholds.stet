@@ -7,6 +7,7 @@ must terminate
 
 import ./edges { cut_at, find_edges, is_edge }
 import ./inputs { has_costs, is_bounded, is_flaw, is_ranked, is_valid, price, rank }
+import ./line_breaks { is_one_line }
 import ./lookup { are_in_order, is_in_band }
 import ./proofs/cuts {
   agree, band_agrees, is_searched, outcomes_agree, permitted_cuts_are_searched, totals_agree,
@@ -178,6 +179,12 @@ pub fn fit(examples: [Example], actions: [Action], step: F64? = none) -> Fit fai
 pub fn Fit.sheet(self, places: Int = 2) -> Text fails SheetProblem {
   claim succeeds == (0 <= places <= 15)
   claim if succeeds { result == lines_of(self, places).join("\n") }
+
+  // The desk sees one line for each action and one for the total, whatever the names are.
+  claim if succeeds {
+    spec seen = result.bytes.parts('\n')
+    seen.size == @table.actions.size + 1 and every line in seen { is_one_line(line) }
+  }
 
   lines_of(self, places).join("\n")
 }

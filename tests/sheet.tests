@@ -177,6 +177,31 @@ test "a line break needn't be ASCII" {
   expect fitted.sheet() fails problem and "{problem}" == "action 0 has a line break in its name"
 }
 
+const line_breaks: [Char] = ['\n', '\u{b}', '\u{c}', '\r', '\u{85}', '\u{2028}', '\u{2029}']
+
+// These characters include the line breaks' neighbors, and others that share bytes with them.
+test "a sheet has a line for each action whatever a name holds, or else names the action" {
+  position = each(0..3)
+  review: Size? = each(none, 1)
+  (before, after) = each(("", "b"), ("ü", "b"), ("a", ""))
+  for code in 0..0x2100 {
+    character = Char.of(u32(code)) else panic("it's below the surrogates")
+    var actions = desk(review: review)
+    actions[position].name = "{before}{character}{after}"
+    fitted = fit(payments(), actions)
+    if line_breaks.has(character) {
+      expect fitted.sheet() fails problem
+        and "{problem}" == "action {position} has a line break in its name"
+      continue
+    }
+
+    sheet = fitted.sheet()
+    lines = sheet.split('\n').list()
+    expect lines.size == 4 and lines[3].starts_with("total: ")
+    for at, action in actions { expect lines[at].starts_with("{action.name}: ") }
+  }
+}
+
 test "a cost that's too large for an Int is written in full" {
   actions = [Action { name: "lend", costs: [Int.min_value(), Int.min_value()] }]
   expect fit(payments(), actions).sheet() == """
