@@ -25,6 +25,8 @@
 10. The sizes and costs on the sheet's lines add up to its total.
 11. A sheet's sizes and costs are the ones that I'd get by running my examples through the cuts that
     it shows.
+12. A sheet has exactly one line for each of my actions, and one for the total, whatever I named
+    them.
 
 ## Other rules
 - The order of the examples makes no difference.
@@ -50,6 +52,5 @@
 - Having no examples is refused, since any table would then be a guess.
 - Two actions may have the same name, as in reject, accept, reject.
 - A sheet that's widened gets the fewest places that show every cut in full, even beyond 15.
-- A sheet doesn't escape names, so a name with a newline in it takes more than one line.
 - Memory may grow with examples times actions: hundreds of actions on millions of examples aren't
   catered for.

@@ -103,7 +103,10 @@ are shown as 0.355 and 0.600. To keep to two places, fit with `step: 0.01`.
 
 `sheet` fails with a `SheetProblem`, which prints as a sentence:
 
-- `:places_out_of_range` means that the number of places isn't from 0 to 15.
+- `:places_out_of_range` means that the number of places isn't from 0 to 15. It's reported first.
+- `:line_break_in_name` gives the position, from 0, of the first action whose name has a line break,
+  even if that action is unused. A line break is any of U+000A to U+000D, U+0085, U+2028 and U+2029.
+  All other names appear as you gave them, and fitting and looking up take any name.
 
 ### When a fit is refused
 
@@ -159,13 +162,15 @@ on the package never missing a multiple of the step between two scores, which is
 - A sheet lists each action once, by name, in the declared order. It shows that band's size and
   cost, or "unused" for an empty band, and ends with their sums. The cuts that it shows, and words
   such as "below", are only tested.
-- A fit always gives a sheet for 0 to 15 places. Any other number is refused.
+- A sheet's text has exactly one line for each action and one for the total, and no other line break.
+- A sheet is refused if the places aren't from 0 to 15, or else at the first name that has a line
+  break. Otherwise a fit always gives one.
 
 The proofs rely on the claims of Stet's standard library. They don't limit a call's time or memory,
 so a large enough input can still run out of memory.
 
 The claims are on `fit` and `Fit.sheet`, on `cut_at` in edges.stet, and in lookup.stet and
-sheet.stet. Their terms are defined in rules.stet, inputs.stet and steps.stet.
+sheet.stet. Their terms are defined in rules.stet, inputs.stet, steps.stet and line_breaks.stet.
 
 ## What's only tested
 
@@ -176,8 +181,8 @@ sheet.stet. Their terms are defined in rules.stet, inputs.stet and steps.stet.
 - No multiple of the step is missed. steps.tests tries the narrowest gaps, at every decimal place.
 - A sheet shows the table's own cuts, in full and to the right number of places, with the right
   words around them. Random sheets are read back, and the examples are run through what they say.
-- The wording of a `Problem` or a `SheetProblem`, and which of several flaws is reported, are tested
-  by example.
+- The wording of a `Problem` or a `SheetProblem`, and which of several flaws `fit` reports, are
+  tested by example.
 - The compiler refuses a caller's code that changes a fit or builds one. test/changed_fit.sh tries
   that on each field.
 

@@ -1,27 +1,38 @@
 // Words a fit as a sheet for the desk, with a line for each action and then the total.
 
 import ./decimals { Places, fits_in, places_for, written }
+import ./line_breaks { has_line_break, is_one_line, is_printable_ascii }
 import ./thresholds { Band, Fit }
 
 const max_places = 15
 
 // This is apart from Problem, so that a caller's match on that needs no case that fit never gives.
-pub type SheetProblem = | places_out_of_range
+pub type SheetProblem =
+  | places_out_of_range
+  | line_break_in_name(Int)  // This holds the position of the first such action.
 
 SheetProblem is Shown {
   fn text(self) -> Text {
     match self {
       :places_out_of_range => "the number of places isn't from 0 to {max_places}"
+      :line_break_in_name(at) => "action {at} has a line break in its name"
     }
   }
 }
 
 pub fn lines_of(fitted: Fit, places: Int) -> List<Text> fails SheetProblem {
   claim (fails :places_out_of_range) == not (0 <= places <= 15)
-  claim succeeds == (0 <= places <= 15)
+  claim succeeds == (0 <= places <= 15 and every name in fitted.table.actions { is_one_line(name) })
+  claim if fails :line_break_in_name(at) {
+    fitted.table.actions.find_where(name => not is_one_line(name)) == at
+  }
 
   // Each of the table's actions has one line, in order, and the total follows them.
   claim if succeeds { result.size == fitted.table.actions.size + 1 }
+  claim if succeeds {
+    every line in result { is_one_line(line) }
+  }
+
   claim if succeeds {
     every at, name in fitted.table.actions { result[at].starts_with("{name}: ") }
   }
@@ -44,6 +55,9 @@ pub fn lines_of(fitted: Fit, places: Int) -> List<Text> fails SheetProblem {
   }
 
   if not (0 <= places <= max_places) { fail :places_out_of_range }
+  if fitted.table.actions.find_where(name => has_line_break(name)) is some(at) {
+    fail :line_break_in_name(at)
+  }
 
   // The desk copies these cuts. One that was rounded could move examples, or leave the step.
   cuts = fitted.table.cuts
@@ -58,6 +72,9 @@ pub fn lines_of(fitted: Fit, places: Int) -> List<Text> fails SheetProblem {
 }
 
 fn band_line(band: Band, scores: Str) -> Text {
+  proved require is_one_line(band.action), is_printable_ascii(scores)
+  claim is_one_line(result)
+
   if band.size == 0 { return "{band.action}: unused" }
   "{band.action}: {scores}, {figures(band.size, band.cost)}"
 }
@@ -67,6 +84,7 @@ fn figures(size: i128, cost: i128) -> Text { "size {size}, cost {cost}" }
 // Says which scores a band takes.
 fn scores_of(cuts: [F64], band: Int, places: Places) -> Text {
   proved require 0 <= band <= cuts.size, every cut in cuts { fits_in(cut, places) }
+  claim is_printable_ascii(result)
 
   under: Text? = if band > 0 { written(cuts[band - 1], places) } else { none }
   over: Text? = if band < cuts.size { written(cuts[band], places) } else { none }

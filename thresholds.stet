@@ -7,7 +7,7 @@ must terminate
 
 import ./edges { cut_at, find_edges, is_edge }
 import ./inputs { has_costs, is_bounded, is_flaw, is_ranked, is_valid, price, rank }
-import ./line_breaks { is_one_line }
+import ./line_breaks { is_one_line, lines_read_back }
 import ./lookup { are_in_order, is_in_band }
 import ./proofs/cuts {
   agree, band_agrees, is_searched, outcomes_agree, permitted_cuts_are_searched, totals_agree,
@@ -175,9 +175,9 @@ pub fn fit(examples: [Example], actions: [Action], step: F64? = none) -> Fit fai
 
 // Returns a line for each action and then the total, with no newline after the last. Cuts are
 // written to `places` decimal places, which may be from 0 to 15. A cut is never rounded, so if one
-// needs more places than that, they all get as many.
+// needs more places than that, they all get as many. There's no sheet if a name has a line break.
 pub fn Fit.sheet(self, places: Int = 2) -> Text fails SheetProblem {
-  claim succeeds == (0 <= places <= 15)
+  claim succeeds == (0 <= places <= 15 and every name in @table.actions { is_one_line(name) })
   claim if succeeds { result == lines_of(self, places).join("\n") }
 
   // The desk sees one line for each action and one for the total, whatever the names are.
@@ -186,7 +186,9 @@ pub fn Fit.sheet(self, places: Int = 2) -> Text fails SheetProblem {
     seen.size == @table.actions.size + 1 and every line in seen { is_one_line(line) }
   }
 
-  lines_of(self, places).join("\n")
+  lines = lines_of(self, places)
+  proof lines_read_back(lines)
+  lines.join("\n")
 }
 
 fn cuts_at(ranked: [Example], step: F64?, edges: [Int]) -> List<F64> {

@@ -134,7 +134,7 @@ test "a cut isn't rounded off its step" {
 }
 
 test "names appear as they were given" {
-  name = each("", "total", " prüfen: \"ja\" ", "two\nlines")
+  name = each("", "total", " prüfen: \"ja\" ")
   var actions = accept_or_reject()
   for edit action in actions { action.name = name }
   expect fit(examples_of([(0.2, honest), (0.8, fraud)]), actions).sheet() == """
@@ -190,8 +190,7 @@ test "a sheet has a line for each action whatever a name holds, or else names th
     actions[position].name = "{before}{character}{after}"
     fitted = fit(payments(), actions)
     if line_breaks.has(character) {
-      expect fitted.sheet() fails problem
-        and "{problem}" == "action {position} has a line break in its name"
+      expect fitted.sheet() fails :line_break_in_name(at) and at == position
       continue
     }
 
