@@ -32,7 +32,7 @@
 - The order of the examples makes no difference.
 - A cut is above the score below it, and may equal the score above it. It's 0 if that fits, or else
   a multiple of the largest unit among … 10, 5, 1, 0.5, 0.1 … that has one there. Of several, it's
-  the middle one, or the lower of the middle two. Scores count as the decimals that they print as.
+  the middle one, or the lower of the middle two.
 - With a step, that round cut is kept if it's a multiple of the step. Otherwise the cut is the gap's
   middle multiple, or the lower of the middle two.
 - A rounder cut that would move examples isn't taken, even at no cost. With 0.371 good, 0.372 bad,

@@ -48,6 +48,7 @@ fn main() {
 - **`max_size`** is a count too. By default there's none, and 0 leaves the action unused.
 - **`step`** is optional, such as 0.01, 0.25 or 20. Every finite cut and shift is then a whole
   multiple of it, and prints as one.
+- **Scores** are `F64`s. Pass an `F32` as `score.shortest_f64()`: see [32-bit scores](#32-bit-scores).
 
 | The result | What it holds |
 |-|-|
@@ -79,8 +80,9 @@ limited = thresholds.fit(examples, desk, step: 0.25)
 Console.print("cuts {limited.table.cuts} cost {limited.cost}")  // cuts [0.25, 0.5] cost 11
 ```
 
-Steps and scores count as the decimals that they print as. A gap between scores that holds no
-multiple can't hold a cut, so those scores share a band, and a shift may pass several at once.
+Steps and scores count as the decimals that their 64-bit values print as. A gap between scores that
+holds no multiple can't hold a cut, so those scores share a band, and a shift may pass several at
+once.
 
 ### A sheet for the desk
 
@@ -107,6 +109,35 @@ are shown as 0.355 and 0.600. To keep to two places, fit with `step: 0.01`.
 - `:line_break_in_name` gives the position, from 0, of the first action whose name has a line break,
   even if that action is unused. A line break is any of U+000A to U+000D, U+0085, U+2028 and U+2029.
   All other names appear as you gave them, and fitting and looking up take any name.
+
+### 32-bit scores
+
+**A score counts as the decimal that its 64-bit value prints as.** Stet widens an `F32` without a
+word, so the ones that print as 0.69 and 0.7 count as 0.6899999976158142 and 0.699999988079071. If
+the first is honest and the second a fraud, the sheet for accept and reject says
+`accept: below 0.69, size 1, cost 0`. A desk that sees the honest score as 0.69 would reject it, at
+a cost of 7.
+
+To have an `F32` count as it prints, pass `score.shortest_f64()`:
+
+```stet
+(low, high): (F32, F32) = (0.69, 0.7)
+pair = [
+  Example { score: low.shortest_f64(), outcome: honest },
+  Example { score: high.shortest_f64(), outcome: fraud },
+]
+
+choices = [Action { name: "accept", costs: [0, 10] }, Action { name: "reject", costs: [7, 0] }]
+as_printed = thresholds.fit(pair, choices, step: 0.01)
+Console.print(as_printed.sheet().lines()[0])  // accept: below 0.70, size 1, cost 0
+for score in [low, high] {
+  // This prints accept, and then reject.
+  if as_printed.table.action_for(score.shortest_f64()) is some(action) { Console.print(action) }
+}
+```
+
+**Pass scores the same way when you look them up,** with `action_for` or `band_of`. Passed as it is,
+the 32-bit 0.7 is below that cut of 0.70, and would be accepted.
 
 ### When a fit is refused
 
@@ -185,6 +216,7 @@ sheet.stet. Their terms are defined in rules.stet, inputs.stet, steps.stet and l
   tested by example.
 - The compiler refuses a caller's code that changes a fit or builds one. test/changed_fit.sh tries
   that on each field.
+- An `F32` that's passed by `shortest_f64()` counts as it prints.
 
 The first four are in tests/model.tests, which compares whole fits and refusals with a model that
 tries every set of cuts, with and without maximums and steps. Its scores are whole, fractional,

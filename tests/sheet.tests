@@ -133,6 +133,31 @@ test "a cut isn't rounded off its step" {
   expect fitted.sheet(places: 1).lines()[0] == "accept: below 0.25, size 1, cost 0"
 }
 
+test "a 32-bit score counts as the decimal that its 64-bit value prints as" {
+  (low, high): (F32, F32) = (0.69, 0.7)
+  examples = [Example { score: low, outcome: honest }, Example { score: high, outcome: fraud }]
+  expect "{examples.map(example => example.score)}" == "[0.6899999976158142, 0.699999988079071]"
+  expect fit(examples, accept_or_reject(), step: 0.01).sheet().lines()[0]
+    == "accept: below 0.69, size 1, cost 0"
+}
+
+test "a 32-bit score that's passed as the README shows counts as it prints" {
+  (low, high): (F32, F32) = (0.69, 0.7)
+  examples = examples_of([(low.shortest_f64(), honest), (high.shortest_f64(), fraud)])
+  fitted = fit(examples, accept_or_reject(), step: 0.01)
+  expect fitted.sheet().lines()[0] == "accept: below 0.70, size 1, cost 0"
+  expect fitted.table.action_for(low.shortest_f64()) == "accept"
+  expect fitted.table.action_for(high.shortest_f64()) == "reject"
+
+  // This is why a lookup has to pass its score in the same way.
+  expect fitted.table.action_for(high) == "accept"
+}
+
+test "the README's way keeps the decimal of any 32-bit score" (bits: u32) {
+  score = F32.from_bits(bits)
+  expect "{score.shortest_f64()}" == "{score}"
+}
+
 test "names appear as they were given" {
   name = each("", "total", " prüfen: \"ja\" ")
   var actions = accept_or_reject()
