@@ -1,14 +1,7 @@
 # Notes
 
 ## Open questions
-- **What should a sheet do with a cut that needs more places than were asked for?** The ticket asks
-  for two places, or the caller's number. But between 0.371 and 0.372 the cut is 0.372, and a desk
-  that copied 0.37 would move an example, which breaks rules 5 and 6. On a step of 0.25, one place
-  would break rule 8. So for now all of such a sheet's cuts get more places, and still read alike.
-  It could instead be refused, or widen only that cut.
-- **Should a sheet round a cut where that happens to be harmless?** It can only be so with a step.
-  On a step of 0.003, between 0.095 and 0.199, the cut is 0.147, and 0.15 would do too. A fit keeps
-  neither its examples nor its step, so the sheet can't tell. It shows 0.147, as the table has it.
+None.
 
 ## Rules that always hold
 1. Examples with equal scores land in the same band.

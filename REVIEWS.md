@@ -1,5 +1,7 @@
 # Reviews
 
+The owner has since answered all four of the questions below. README.md has the answers.
+
 ## 2027-01-08, at 1ed6ec0
 
 **No bug was found.**
