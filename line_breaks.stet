@@ -29,7 +29,5 @@ pub proof fn lines_read_back(lines: [[u8]]) {
   require lines.size > 0, every line in lines { is_one_line(line) }
   claim lines.join("\n").parts('\n') == lines
 
-  (earlier, last) = (lines[..lines.size - 1], lines[lines.size - 1])
-  parts_join(earlier.join("\n"), '\n', last)
-  if earlier.size > 0 { lines_read_back(earlier) }
+  if lines.size > 1 { lines_read_back(lines[..lines.size - 1]) }
 }
