@@ -48,7 +48,7 @@ fn main() {
 - **`max_size`** is a count too. By default there's none, and 0 leaves the action unused.
 - **`step`** is optional, such as 0.01, 0.25 or 20. Every finite cut and shift is then a whole
   multiple of it, and prints as one.
-- **Scores** are `F64`s. Pass an `F32` as `score.shortest_f64()`: see [32-bit scores](#32-bit-scores).
+- **Scores** are `F64`s. Pass an `F32` as `score.shortest_f64()`, as [shown below](#32-bit-scores).
 
 | The result | What it holds |
 |-|-|
@@ -57,9 +57,12 @@ fn main() {
 | `bands` | For each action, its `size`, `outcome_counts` and `cost`. |
 | `shifts` | For each cut, a move `down` and a move `up` to the next gap between scores that can hold a cut (or else to infinity), or none if there's no example on that side. Each gives where the cut goes `to`, how many examples are `moved`, the `extra_cost`, and whether it `is_permitted` by the size limits. |
 
-A fit is read-only, and only `fit` can make one, so its figures are always those of its cuts. To make
-a shift, build a table of your own, as in `Table.of(fitted.table.actions, [0.3, 0.8])`. That looks up
-scores, but has no sheet. A shift takes along any other cut that's in its way, so move those too.
+A fit is read-only, and only `fit` can make one, so its figures are always those of its cuts. You
+can read or copy its fields, but can't edit or `take` them.
+
+To make a shift, build a table of your own, as in `Table.of(fitted.table.actions, [0.3, 0.8])`. That
+looks up scores, but has no sheet. A shift takes along any other cut that's in its way, so move
+those cuts too.
 
 No score gets an unused action. Its two cuts are equal, or at either end of the table its cut is
 infinite, so save cuts in a form that can hold an infinity. Stet's JSON can, by writing it as a
@@ -193,7 +196,7 @@ on the package never missing a multiple of the step between two scores, which is
 - A sheet lists each action once, by name, in the declared order. It shows that band's size and
   cost, or "unused" for an empty band, and ends with their sums. The cuts that it shows, and words
   such as "below", are only tested.
-- A sheet's text has exactly one line for each action and one for the total, and no other line break.
+- A sheet has exactly one line for each action and one for the total, and no other line break.
 - A sheet is refused if the places aren't from 0 to 15, or else at the first name that has a line
   break. Otherwise a fit always gives one.
 
