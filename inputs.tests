@@ -1,25 +1,25 @@
-import ./helpers { bad, examples_of, good, triage }
+import ./helpers { desk, examples_of, fraud, honest }
 
 test "examples are ranked by score" {
-  ranked = rank(examples_of([(0.9, bad), (-2.0, good), (0.4, bad)]), triage())
-  expect ranked == examples_of([(-2.0, good), (0.4, bad), (0.9, bad)])
+  ranked = rank(examples_of([(0.9, fraud), (-2.0, honest), (0.4, fraud)]), desk())
+  expect ranked == examples_of([(-2.0, honest), (0.4, fraud), (0.9, fraud)])
 }
 
 test "there has to be something to fit" {
-  expect rank([], triage()) fails :no_examples
-  expect rank(examples_of([(0.5, good)]), []) fails :no_actions
+  expect rank([], desk()) fails :no_examples
+  expect rank(examples_of([(0.5, honest)]), []) fails :no_actions
 }
 
 test "a bad example is named by its position in the caller's list" {
   score = each(F64.nan(), F64.infinity(), -F64.infinity())
-  expect rank(examples_of([(0.5, good), (score, bad)]), triage()) fails :score_not_finite(1)
-  expect rank(examples_of([(0.5, good), (0.1, each(-1, 2))]), triage()) fails :unknown_outcome(1)
+  expect rank(examples_of([(0.5, honest), (score, fraud)]), desk()) fails :score_not_finite(1)
+  expect rank(examples_of([(0.5, honest), (0.1, each(-1, 2))]), desk()) fails :unknown_outcome(1)
 }
 
 test "every action needs a cost for every outcome" {
-  var actions = triage()
+  var actions = desk()
   actions[2].costs = [7]
-  expect rank(examples_of([(0.5, good)]), actions) fails :uneven_costs(2)
+  expect rank(examples_of([(0.5, honest)]), actions) fails :uneven_costs(2)
 }
 
 test "a problem says what's wrong, and where" {

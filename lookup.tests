@@ -2,10 +2,10 @@ import json
 
 const infinity = F64.infinity()
 
-fn triage(cuts: [F64]) -> Table? { Table.of(["accept", "review", "reject"], cuts) }
+fn table_with(cuts: [F64]) -> Table? { Table.of(["accept", "review", "reject"], cuts) }
 
 fn action(cuts: [F64], score: F64) -> Text? {
-  lookup = triage(cuts) else panic("the cuts are in order")
+  lookup = table_with(cuts) else panic("the cuts are in order")
   lookup.action_for(score)
 }
 
@@ -28,18 +28,18 @@ test "a score that isn't finite gets no action" {
 }
 
 test "a table needs the right number of cuts, in order" {
-  expect triage([0.3]) is none
-  expect triage([0.7, 0.3]) is none
-  expect triage([F64.nan(), 0.3]) is none
+  expect table_with([0.3]) is none
+  expect table_with([0.7, 0.3]) is none
+  expect table_with([F64.nan(), 0.3]) is none
   expect Table.of([], []) is none
   expect Table.of(["accept"], []) is not none
 }
 
 test "cuts that were saved as JSON or as text rebuild the table, even if they're infinite" {
   cuts = each([0.1 + 0.2, infinity], [-infinity, 5e-324])
-  lookup = triage(cuts) else panic("the cuts are in order")
-  expect triage(json.decode<List<F64>>(json.encode(lookup.cuts))) == lookup
+  lookup = table_with(cuts) else panic("the cuts are in order")
+  expect table_with(json.decode<List<F64>>(json.encode(lookup.cuts))) == lookup
 
   texts = lookup.cuts.map(cut => "{cut}")
-  expect triage(texts.filter_map(text => text.to_float() else text.to_inf_or_nan())) == lookup
+  expect table_with(texts.filter_map(text => text.to_float() else text.to_inf_or_nan())) == lookup
 }

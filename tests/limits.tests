@@ -1,55 +1,33 @@
 // Worked examples of a desk's limits, as a caller sees them.
 
-import thresholds { Action, Example, Fit, Misfit, Shift, Shifts, fit }
+import thresholds { Example, Fit, Misfit, Shift, Shifts, fit }
+import ../helpers {
+  accept_or_reject, at_least, at_most, desk, examples_of, fraud, honest, payments,
+}
 
-const honest = 0
-const fraud = 1
 const infinity = F64.infinity()
-
-fn examples_of(pairs: [(F64, Int)]) -> List<Example> {
-  pairs.map(((score, outcome)) => Example { score, outcome })
-}
-
-fn payments() -> List<Example> {
-  examples_of([
-    (0.04, honest),
-    (0.27, honest),
-    (0.36, fraud),
-    (0.58, honest),
-    (0.64, fraud),
-    (0.93, fraud),
-  ])
-}
-
-// Accept, review and reject, with these maximum sizes.
-fn desk(accept: Size? = none, review: Size? = none, reject: Size? = none) -> List<Action> {
-  [
-    Action { name: "accept", costs: [0, 10], max_size: accept },
-    Action { name: "review", costs: [2, 2], max_size: review },
-    Action { name: "reject", costs: [7, 0], max_size: reject },
-  ]
-}
 
 fn sizes(fitted: Fit) -> List<Int> { fitted.bands.map(band => band.size) }
 
 test "a maximum can leave an action unused, as one of 0 always does" {
-  fitted = fit(payments(), desk(review: Size(each(0, 1))))
+  fitted = fit(payments(), desk(review: at_most(Size(each(0, 1)))))
   expect fitted.table.cuts == [0.3, 0.3] and sizes(fitted) == [2, 0, 4] and fitted.cost == 7
 }
 
 test "a shift past a maximum shows what the limit costs" {
-  fitted = fit(payments(), desk(reject: 1))
+  fitted = fit(payments(), desk(reject: at_most(1)))
   expect fitted.table.cuts == [0.3, 0.8] and fitted.cost == 6
   expect fitted.shifts[1].down == Shift { to: 0.6, moved: 1, extra_cost: -2, is_permitted: false }
 }
 
 test "the largest maximum changes nothing" {
   most = Size.largest()
-  expect fit(payments(), desk(most, most, most)) == fit(payments(), desk())
+  expect fit(payments(), desk(at_most(most), at_most(most), at_most(most)))
+    == fit(payments(), desk())
 }
 
 test "maximums that leave examples over are refused at the last action" {
-  expect fit(payments(), desk(2, 1, 2)) fails :no_size_fits(misfit)
+  expect fit(payments(), desk(at_most(2), at_most(1), at_most(2))) fails :no_size_fits(misfit)
     and misfit
       == Misfit { position: 2, action: "reject", min_size: 0, max_size: 2, below: none, above: 3 }
 }
@@ -57,7 +35,7 @@ test "maximums that leave examples over are refused at the last action" {
 test "limits that would split a tie are refused with the nearest size on each side" {
   outcome = each(honest, fraud)
   examples = [0.1, 0.5, 0.5, 0.5, 0.9].map(score => Example { score, outcome })
-  var actions = desk(review: 2)
+  var actions = desk(review: at_most(2))
   actions[1].min_size = 2
   expect fit(examples, actions) fails :no_size_fits(misfit)
     and misfit
@@ -65,7 +43,7 @@ test "limits that would split a tie are refused with the nearest size on each si
 }
 
 test "the first maximum that's below its minimum is bad input" {
-  var actions = desk(review: 1, reject: 1)
+  var actions = desk(review: at_most(1), reject: at_most(1))
   actions[1].min_size = 2
   actions[2].min_size = each(0, 2)
   expect fit(payments(), actions) fails problem
@@ -87,7 +65,7 @@ test "cuts and shifts skip the gaps that hold no multiple of the step" {
 }
 
 test "a step and a maximum are met together" {
-  fitted = fit(payments(), desk(review: 3), step: 0.25)
+  fitted = fit(payments(), desk(review: at_most(3)), step: 0.25)
   expect fitted.table.cuts == [0.25, 0.5] and sizes(fitted) == [1, 2, 3] and fitted.cost == 11
   expect fitted.shifts[1].up == Shift { to: 0.75, moved: 2, extra_cost: -3, is_permitted: false }
 }
@@ -103,8 +81,7 @@ test "a round cut is kept only if it's on the step" {
 
 // Fits only accept and reject, to one honest payment and one fraud.
 fn fit_pair(honest_score: F64, fraud_score: F64, step: F64) -> Fit {
-  actions = desk().filter(action => action.name != "review")
-  fit(examples_of([(honest_score, honest), (fraud_score, fraud)]), actions, step)
+  fit(examples_of([(honest_score, honest), (fraud_score, fraud)]), accept_or_reject(), step)
 }
 
 test "scores and steps count as the decimals that they print as" {
@@ -115,7 +92,7 @@ test "scores and steps count as the decimals that they print as" {
 }
 
 test "a step that leaves an action too few examples gives a shortfall" {
-  actions = desk().map(action => Action { ..action, min_size: 1 })
+  actions = desk(at_least(1), at_least(1), at_least(1))
   expect fit(payments(), actions, step: 0.5) fails problem
     and problem is :band_too_small(_)
     and "{problem}" == "action 2 (reject) needs a band of at least 1, but can get at most 0"
@@ -147,7 +124,7 @@ test "a step is too fine if it, or any score, is 10^15 of its units from 0" {
 }
 
 test "bad examples are reported before a bad maximum, and that before a bad step" {
-  var actions = desk(review: 1)
+  var actions = desk(review: at_most(1))
   actions[1].min_size = 2
   expect fit(examples_of([(0.5, 2)]), actions, step: 0.0) fails :unknown_outcome(0)
   expect fit(payments(), actions, step: 0.0) fails :max_below_min(1)

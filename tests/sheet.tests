@@ -1,35 +1,7 @@
 // Worked examples of the sheet, as a caller sees them.
 
 import thresholds { Action, Example, SheetProblem, Table, fit }
-
-const honest = 0
-const fraud = 1
-
-fn examples_of(pairs: [(F64, Int)]) -> List<Example> {
-  pairs.map(((score, outcome)) => Example { score, outcome })
-}
-
-fn payments() -> List<Example> {
-  examples_of([
-    (0.04, honest),
-    (0.27, honest),
-    (0.36, fraud),
-    (0.58, honest),
-    (0.64, fraud),
-    (0.93, fraud),
-  ])
-}
-
-// Accept, review and reject, with these maximum sizes.
-fn desk(accept: Size? = none, review: Size? = none) -> List<Action> {
-  [
-    Action { name: "accept", costs: [0, 10], max_size: accept },
-    Action { name: "review", costs: [2, 2], max_size: review },
-    Action { name: "reject", costs: [7, 0] },
-  ]
-}
-
-fn accept_or_reject() -> List<Action> { [desk()[0], desk()[2]] }
+import ../helpers { accept_or_reject, at_most, desk, examples_of, fraud, honest, payments }
 
 // The first line of the sheet for one honest score and a higher one that's a fraud.
 fn first_line(low: F64, high: F64, places: Int = 2) -> Text {
@@ -52,7 +24,7 @@ test "the caller may ask for 0 to 15 places" {
 }
 
 test "an unused action has only its name" {
-  expect fit(payments(), desk(review: 1)).sheet() == """
+  expect fit(payments(), desk(review: at_most(1))).sheet() == """
     accept: below 0.30, size 2, cost 0
     review: unused
     reject: 0.30 and above, size 4, cost 7
@@ -70,7 +42,7 @@ test "cuts on a step are padded too" {
 }
 
 test "an infinite cut isn't shown" {
-  expect fit(payments(), desk(accept: 0)).sheet() == """
+  expect fit(payments(), desk(accept: at_most(0))).sheet() == """
     accept: unused
     review: below 0.60, size 4, cost 8
     reject: 0.60 and above, size 2, cost 0
@@ -117,7 +89,7 @@ test "a cut that needs more places gets them, since rounding it would move an ex
 }
 
 test "the other cuts are widened with it, so that they read alike" {
-  var examples = payments()
+  var examples = payments().sorted_by(example => example.score)
   examples[1].score = 0.352
   examples[2].score = 0.358
   expect fit(examples, desk()).sheet() == """
@@ -170,7 +142,7 @@ test "names appear as they were given" {
 }
 
 fn desk_named(names: [Str], review: Size? = none) -> List<Action> {
-  var actions = desk(review: review)
+  var actions = desk(review: at_most(review))
   for at, name in names { actions[at].name = name }
   actions
 }
@@ -211,7 +183,7 @@ test "a sheet has a line for each action whatever a name holds, or else names th
   (before, after) = each(("", "b"), ("ü", "b"), ("a", ""))
   for code in 0..0x2100 {
     character = Char.of(u32(code)) else panic("it's below the surrogates")
-    var actions = desk(review: review)
+    var actions = desk(review: at_most(review))
     actions[position].name = "{before}{character}{after}"
     fitted = fit(payments(), actions)
     if line_breaks.has(character) {
