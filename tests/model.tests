@@ -1,7 +1,7 @@
 // Compares the package with a model that tries every set of cuts, and shares none of its code.
 
 import random
-import thresholds { Action, Band, Example, Misfit, Problem, Shift, Shortfall, fit }
+import thresholds { Action, Band, Example, Fit, Misfit, Problem, Shift, Shortfall, fit }
 
 // Each case draws its scores from this many. With so few, they often tie.
 const score_count = 7
@@ -24,7 +24,8 @@ fn Step.multiples(self) -> List<F64> {
   List.filled_by(2 * span + 1, at => @times(@center - span + at))
 }
 
-fn Case.step_size(self) -> F64? { @step?.times(1) }
+// The package's answer, which the rest of this file checks.
+fn Case.fit(self) -> Fit { fit(@examples, @actions, @step?.times(1)) }
 
 type ScoreKind = whole | fractional | neighboring | extreme | any_float
 
@@ -201,12 +202,11 @@ test "a fit has the lowest of the cheapest permitted cuts, if any are permitted"
   for case in random_cases(seed) {
     permitted = case.all_cuts().filter(cuts => case.permits(cuts))
     if permitted.is_empty() {
-      expect fit(case.examples, case.actions, case.step_size()) fails problem
-        and problem == case.refusal()
+      expect case.fit() fails problem and problem == case.refusal()
       continue
     }
 
-    fitted = fit(case.examples, case.actions, case.step_size())
+    fitted = case.fit()
     cuts = fitted.table.cuts
     expect case.permits(cuts)
     expect fitted.cost == case.cost(cuts) and fitted.bands == case.bands(cuts)
@@ -217,14 +217,20 @@ test "a fit has the lowest of the cheapest permitted cuts, if any are permitted"
   }
 }
 
-test "the order of the examples makes no difference" (seed: u64) {
+// Leaves out the cases whose limits can't be met. The test above checks those.
+fn random_fits(seed: u64) -> List<(Case, Fit)> {
+  var fits = List<(Case, Fit)>()
   for case in random_cases(seed) {
-    fitted = fit(case.examples, case.actions, case.step_size()) catch :band_too_small(_)
-        | :no_size_fits(_) {
-      continue
-    }
+    fitted = case.fit() catch :band_too_small(_) | :no_size_fits(_) { continue }
+    fits.push((case, fitted))
+  }
 
-    expect fit(case.examples.reversed(), case.actions, case.step_size()) == fitted
+  fits
+}
+
+test "the order of the examples makes no difference" (seed: u64) {
+  for (case, fitted) in random_fits(seed) {
+    expect Case { ..case, examples: case.examples.reversed() }.fit() == fitted
   }
 }
 
@@ -254,12 +260,7 @@ fn Case.check_shift(self, cuts: [F64], at: Int, reported: Shift?, nearest: F64?)
 }
 
 test "each shift does what it says" (seed: u64) {
-  for case in random_cases(seed) {
-    fitted = fit(case.examples, case.actions, case.step_size()) catch :band_too_small(_)
-        | :no_size_fits(_) {
-      continue
-    }
-
+  for (case, fitted) in random_fits(seed) {
     cuts = fitted.table.cuts
     expect fitted.shifts.size == cuts.size
     for at, shifts in fitted.shifts {
@@ -313,12 +314,7 @@ fn Case.rounded(self, cut: F64) -> F64 {
 }
 
 test "the table's cuts and the shifts' are as round as their gaps and the step allow" (seed: u64) {
-  for case in random_cases(seed) {
-    fitted = fit(case.examples, case.actions, case.step_size()) catch :band_too_small(_)
-        | :no_size_fits(_) {
-      continue
-    }
-
+  for (case, fitted) in random_fits(seed) {
     lower = fitted.shifts.filter_map(shifts => shifts.down?.to)
     higher = fitted.shifts.filter_map(shifts => shifts.up?.to)
 
@@ -363,12 +359,7 @@ fn Rule.takes(self, score: F64) -> Bool {
 test "a desk that copies the sheet gets the table's cuts, and the figures it was shown" (
   seed: u64,
 ) {
-  for number, case in random_cases(seed) {
-    fitted = fit(case.examples, case.actions, case.step_size()) catch :band_too_small(_)
-        | :no_size_fits(_) {
-      continue
-    }
-
+  for number, (case, fitted) in random_fits(seed) {
     places = number % 16
     sheet = fitted.sheet(places)
     lines = sheet.split('\n').list()
