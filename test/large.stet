@@ -1,22 +1,11 @@
 // Fits a million examples to ten actions, where the cheapest cuts are known in advance.
 
-import random
-import thresholds { Action, Example }
+import thresholds
+import ./million { band_size, shuffled_examples, ten_actions }
 
-const band_count = 10
-const band_size = 100_000
-
-// Each tenth of the scores has its own outcome, and only its own action is free.
 fn main() -> u8 {
-  var examples = List.filled_by(band_count * band_size, at => {
-    Example { score: (F64(at) + 0.5) / F64(band_size), outcome: at / band_size }
-  })
-
-  var rng = random.new(1)
-  rng.shuffle(edit examples)
-  var actions = List.filled_by(band_count, band => {
-    Action { name: "{band}", costs: List.filled_by(band_count, outcome => (outcome - band).abs()) }
-  })
+  examples = shuffled_examples()
+  var actions = ten_actions()
 
   // This makes the first action take half of the second one's examples, at a cost of 1 each.
   actions[0].min_size = band_size + band_size / 2

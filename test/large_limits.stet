@@ -1,10 +1,7 @@
 // Fits a million examples to ten actions with wide maximums, on a coarse step and on the finest.
 
-import random
 import thresholds { Action, Example, Misfit }
-
-const band_count = 10
-const band_size = 100_000
+import ./million { band_size, shuffled_examples, ten_actions }
 
 fn fits_as(examples: [Example], actions: [Action], step: F64, first_cut: F64, cost: Int) -> Bool {
   fitted = thresholds.fit(examples, actions, step)
@@ -17,18 +14,9 @@ fn misfit(examples: [Example], actions: [Action], step: F64) -> Misfit? {
   none
 }
 
-// Each tenth of the scores has its own outcome, and only its own action is free.
 fn main() -> u8 {
-  var examples = List.filled_by(band_count * band_size, at => {
-    Example { score: (F64(at) + 0.5) / F64(band_size), outcome: at / band_size }
-  })
-
-  var rng = random.new(1)
-  rng.shuffle(edit examples)
-  var actions = List.filled_by(band_count, band => {
-    costs = List.filled_by(band_count, outcome => (outcome - band).abs())
-    Action { name: "{band}", costs, max_size: 5 * band_size }
-  })
+  examples = shuffled_examples()
+  var actions = ten_actions(max_size: 5 * band_size)
 
   // The second action has to take the rest of the first one's examples, at a cost of 1 each.
   actions[0].max_size = 61_234
