@@ -49,3 +49,6 @@ pub fn accept_or_reject() -> List<Action> { desk().filter(action => action.name 
 pub fn limited(min_size: Size, max_size: Size? = none) -> Action {
   Action { name: "any", costs: [0, 0], min_size, max_size }
 }
+
+// Each | is a position where a band may end.
+pub fn gaps(picture: Str) -> List<Bool> { picture.bytes.map(mark => mark == '|') }

@@ -1,7 +1,4 @@
-import ./helpers { limited }
-
-// Each | is a position where a band may end.
-fn gaps(picture: Str) -> List<Bool> { picture.bytes.map(mark => mark == '|') }
+import ./helpers { at_least, desk, gaps, limited }
 
 fn reached(picture: Str, actions: [Action]) -> List<List<Int>> {
   require picture.starts_with("|"), picture.ends_with("|")
@@ -13,6 +10,13 @@ fn reached(picture: Str, actions: [Action]) -> List<List<Int>> {
 
 test "with no maximum, a band can end at any edge that gives it its minimum" {
   expect reached("|.|||", [limited(1), limited(1)]) == [[0], [2, 3, 4], [3, 4]]
+}
+
+test "each action takes its minimum, and any examples that tie with those" {
+  expect reached("|||||", [limited(1), limited(0), limited(3)])
+    == [[0], [1, 2, 3, 4], [1, 2, 3, 4], [4]]
+  expect reached("|.|||", [limited(1), limited(1), limited(0)]) == [[0], [2, 3, 4], [3, 4], [3, 4]]
+  expect reached("|.||", [limited(1), limited(0), limited(0)]) == [[0], [2, 3], [2, 3], [2, 3]]
 }
 
 test "a maximum can rule out an edge between two that it allows" {
@@ -41,5 +45,20 @@ test "the last band has to take all that's left" {
 test "with no size above the maximum, it's a shortfall" {
   expect reached("|||||", [limited(1, 2), limited(4, 5), limited(9)]) fails :band_too_small(
     Shortfall { position: 1, available: 3, .. }
+  )
+}
+
+test "limits that ask for more examples than there are can't be met" {
+  expect reached("||||", desk(at_least(1), at_least(3))) fails :band_too_small(Shortfall {
+    position: 1,
+    action: "review",
+    min_size: 3,
+    available: 2,
+  })
+}
+
+test "limits that would split a tie can't be met" {
+  expect reached("||.||", desk(at_least(1), at_least(1), at_least(2))) fails :band_too_small(
+    Shortfall { position: 2, action: "reject", min_size: 2, available: 1 }
   )
 }
