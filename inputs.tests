@@ -1,25 +1,8 @@
-import ./helpers { desk, examples_of, fraud, honest }
+import ./helpers { examples_of, fraud, honest }
 
 test "examples are ranked by score" {
-  ranked = rank(examples_of([(0.9, fraud), (-2.0, honest), (0.4, fraud)]), desk())
+  ranked = rank(examples_of([(0.9, fraud), (-2.0, honest), (0.4, fraud)]))
   expect ranked == examples_of([(-2.0, honest), (0.4, fraud), (0.9, fraud)])
-}
-
-test "there has to be something to fit" {
-  expect rank([], desk()) fails :no_examples
-  expect rank(examples_of([(0.5, honest)]), []) fails :no_actions
-}
-
-test "a bad example is named by its position in the caller's list" {
-  score = each(F64.nan(), F64.infinity(), -F64.infinity())
-  expect rank(examples_of([(0.5, honest), (score, fraud)]), desk()) fails :score_not_finite(1)
-  expect rank(examples_of([(0.5, honest), (0.1, each(-1, 2))]), desk()) fails :unknown_outcome(1)
-}
-
-test "every action needs a cost for every outcome" {
-  var actions = desk()
-  actions[2].costs = [7]
-  expect rank(examples_of([(0.5, honest)]), actions) fails :uneven_costs(2)
 }
 
 test "a problem says what's wrong, and where" {

@@ -1,5 +1,6 @@
 import ./edges { find_edges }
 import ./helpers { at_least, at_most, desk, examples_of, fraud, honest, payments }
+import ./inputs { rank }
 
 // Each example gets its own score.
 fn in_order(outcomes: [Int]) -> List<Example> {
@@ -7,7 +8,7 @@ fn in_order(outcomes: [Int]) -> List<Example> {
 }
 
 fn cheapest(examples: [Example], actions: [Action]) -> List<Int> {
-  ranked = examples.sorted_by(example => example.score)
+  ranked = rank(examples)
   cheapest_edges(ranked, find_edges(ranked, none), actions)
 }
 

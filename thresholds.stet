@@ -5,8 +5,9 @@ pub module
 must not panic
 must terminate
 
+import ./checks { check_input, is_flaw, is_valid }
 import ./edges { cut_at, find_edges, is_edge }
-import ./inputs { has_costs, is_bounded, is_flaw, is_ranked, is_valid, price, rank }
+import ./inputs { has_costs, is_bounded, is_ranked, price, rank }
 import ./line_breaks { is_one_line, lines_read_back }
 import ./lookup { are_in_order, is_in_band }
 import ./proofs/cuts {
@@ -123,7 +124,8 @@ pub fn fit(examples: [Example], actions: [Action], step: F64? = none) -> Fit fai
     problem is :band_too_small(_) | :no_size_fits(_) or is_flaw(examples, actions, step, problem)
   }
 
-  ranked = rank(examples, actions, step)
+  check_input(examples, actions, step)
+  ranked = rank(examples)
   can_cut = find_edges(ranked, step)
   prove every problem: Problem {
     if runs_out(can_cut, actions, problem) { is_explained(examples, actions, step, problem) }
