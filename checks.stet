@@ -1,6 +1,7 @@
 // Refuses bad input, before any other work is done.
 
-import ./inputs { Action, Example, Problem, is_within }
+import ./inputs { Action, Example, is_within }
+import ./problems { Problem }
 import ./steps { is_countable, is_exact }
 
 // Fails with the first flaw that it finds. Callers rely on the order of these checks.

@@ -1,9 +1,8 @@
 // Finds where each band can end within the size limits, or which action's limits can't be met.
 // Throughout, can_cut[at] says whether a band may begin or end at that position.
 
-import ./inputs {
-  Action, Misfit, Problem, Shortfall, is_outside_limits, is_under_minimum, is_within,
-}
+import ./inputs { Action, is_within }
+import ./problems { Misfit, Problem, Shortfall, is_outside_limits, is_under_minimum }
 
 part proofs/reach
 

@@ -1,7 +1,8 @@
 // Finds the cheapest edges by dynamic programming, in a few passes over the examples for each
 // action.
 
-import ./inputs { Action, Example, Problem, has_costs, is_bounded, is_within, price }
+import ./inputs { Action, Example, has_costs, is_bounded, is_within, price }
+import ./problems { Problem }
 import ./reach {
   Reach, Rival, are_reaches, can_end, has_ends, is_in, is_split, reachable_edges, rival_is_reached,
   runs_out,

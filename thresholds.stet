@@ -10,6 +10,7 @@ import ./edges { cut_at, find_edges, is_edge }
 import ./inputs { has_costs, is_bounded, is_ranked, price, rank }
 import ./line_breaks { is_one_line, lines_read_back }
 import ./lookup { are_in_order, is_in_band }
+import ./problems
 import ./proofs/cuts {
   agree, band_agrees, is_searched, outcomes_agree, permitted_cuts_are_searched, totals_agree,
 }
@@ -27,12 +28,12 @@ import ./steps { is_on_step }
 
 pub type Action = inputs.Action
 pub type Example = inputs.Example
-pub type Misfit = inputs.Misfit
-pub type Problem = inputs.Problem
+pub type Misfit = problems.Misfit
+pub type Problem = problems.Problem
 pub type SheetProblem = sheet.SheetProblem
 pub type Shift = shifts.Shift
 pub type Shifts = shifts.Shifts
-pub type Shortfall = inputs.Shortfall
+pub type Shortfall = problems.Shortfall
 pub type Table = lookup.Table
 
 // Only `fit` makes one, and callers can't change it, so its figures are always those of its cuts.

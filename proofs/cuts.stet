@@ -3,7 +3,7 @@
 
 import ../edges { are_edges, is_edge, parts_at }
 import ../inputs { Action, Example, is_ranked, price }
-import ../lookup { are_in_order, is_in_band }
+import ../lookup { is_in_band }
 import ../reach { Rival, is_split, meets_limits }
 import ../rules {
   are_outcome_counts, are_permitted, band_cost, band_size, misses_no_multiple, satisfy, total_cost,

@@ -2,8 +2,8 @@
 // of examples from one band to another. Any bands between those two are empty, and stay so.
 
 import ../edges { are_edges, parts_at }
-import ../inputs { Action, Example, is_ranked, is_within }
-import ../lookup { are_in_order, is_in_band }
+import ../inputs { Action, Example, is_ranked }
+import ../lookup { are_in_order }
 import ../reach { Rival, is_split }
 import ../rules {
   are_neighbors, are_permitted, are_shifts, changes_band, has_example, is_missed_saving, is_shift,
