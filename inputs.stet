@@ -11,16 +11,6 @@ internal fn Action.has_room_for(self, size: Int) -> Bool {
   if @max_size is some(most) { size <= most } else { true }
 }
 
-internal fn Action.cost_on(self, examples: [Example]) -> i128 {
-  proved require has_costs(self, examples)
-  claim result == examples.sum(example => price(self, example))
-  claim is_bounded(result, examples.size)
-
-  // The prover can find this by itself, but only after a long search.
-  proof sum_bounds(examples, example => price(self, example), Int.min_value(), Int.max_value())
-  examples.sum(example => i128(@costs[example.outcome]))
-}
-
 // Returns the examples from the lowest score to the highest.
 pub fn rank(examples: [Example]) -> List<Example> {
   proved require every example in examples { example.score.is_finite() }
@@ -37,18 +27,4 @@ pub spec fn is_ranked(examples: [Example]) -> Bool {
 
 pub spec fn is_within(action: Action, size: Int) -> Bool {
   action.min_size <= size and not (action.max_size is some(most) and size > most)
-}
-
-pub spec fn has_costs(action: Action, examples: [Example]) -> Bool {
-  every example in examples { 0 <= example.outcome < action.costs.size }
-}
-
-// Valid input has a cost for every outcome. The 0 only gives this a value for all other input.
-pub spec fn price(action: Action, example: Example) -> Int {
-  action.costs.get(example.outcome) else 0
-}
-
-// This many Ints could add up to the cost. For the size of any list, that's well inside an i128.
-pub spec fn is_bounded(cost: Int, count: Int) -> Bool {
-  count * Int.min_value() <= cost <= count * Int.max_value()
 }

@@ -1,7 +1,8 @@
 // The terms in which a fit's claims are stated. They're about the caller's own examples and any
 // cuts at all, and know nothing of sorting, edges or the search.
 
-import ./inputs { Action, Example, is_within, price }
+import ./costs { price }
+import ./inputs { Action, Example, is_within }
 import ./lookup { are_in_order, is_in_band }
 import ./problems { Misfit, Shortfall, is_outside_limits, is_under_minimum }
 import ./shifts { Shift, Shifts }

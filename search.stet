@@ -1,7 +1,8 @@
 // Finds the cheapest edges by dynamic programming, in a few passes over the examples for each
 // action.
 
-import ./inputs { Action, Example, has_costs, is_bounded, is_within, price }
+import ./costs { cost_before, cost_of_bands, has_costs, is_bounded }
+import ./inputs { Action, Example, is_within }
 import ./problems { Problem }
 import ./reach {
   Reach, Rival, are_reaches, can_end, has_ends, is_in, is_split, reachable_edges, rival_is_reached,
@@ -127,19 +128,6 @@ fn trace_back(starts: [List<Int>], last_edge: Int) -> List<Int> {
   edges[starts.size + 1] = last_edge
   for at in reverse 0..starts.size { edges[at + 1] = starts[at][edges[at + 2]] }
   edges
-}
-
-// The cost of taking an action on all the examples before an edge.
-pub spec fn cost_before(ranked: [Example], action: Action, edge: Int) -> Int {
-  if 0 <= edge <= ranked.size { ranked[..edge].sum(example => price(action, example)) } else { 0 }
-}
-
-// What the first few bands cost with these edges.
-pub spec fn cost_of_bands(ranked: [Example], actions: [Action], edges: [Int], bands: Int) -> Int {
-  if bands <= 0 or bands > actions.size or bands >= edges.size { return 0 }
-  cost_of_bands(ranked, actions, edges, bands - 1)
-    + cost_before(ranked, actions[bands - 1], edges[bands])
-    - cost_before(ranked, actions[bands - 1], edges[bands - 1])
 }
 
 // No other edges that meet the limits cost less.

@@ -1,9 +1,9 @@
 // Works out what it would cost to move a cut.
 
+import ./costs { cost_between, cost_on, has_costs }
 import ./edges { are_edges, cut_at, edge_at_or_above, edge_at_or_below, parts_at }
-import ./inputs { Action, Example, has_costs, is_ranked, is_within }
+import ./inputs { Action, Example, is_ranked, is_within }
 import ./reach { is_split }
-import ./search { cost_before }
 import ./steps { is_on_step }
 
 // The smallest move in each direction that changes an example's action. It's none if there are no
@@ -77,7 +77,7 @@ fn shift(
   Shift {
     to: cut_at(ranked, step, new_edge),
     moved: moved.size,
-    extra_cost: actions[gainer].cost_on(moved) - actions[loser].cost_on(moved),
+    extra_cost: cost_on(actions[gainer], moved) - cost_on(actions[loser], moved),
     is_permitted: edges[loser + 1] - edges[loser] - moved.size >= actions[loser].min_size
       and actions[gainer].has_room_for(edges[gainer + 1] - edges[gainer] + moved.size),
   }
@@ -154,8 +154,4 @@ spec fn is_next_edge(can_cut: [Bool], edge: Int, next: Int) -> Bool {
   0 <= min(edge, next) < max(edge, next) < can_cut.size
     and can_cut[next]
     and every at in min(edge, next) + 1..max(edge, next) { not can_cut[at] }
-}
-
-pub spec fn cost_between(ranked: [Example], action: Action, start: Int, end: Int) -> Int {
-  cost_before(ranked, action, end) - cost_before(ranked, action, start)
 }

@@ -6,8 +6,9 @@ must not panic
 must terminate
 
 import ./checks { check_input, is_flaw, is_valid }
+import ./costs { cost_on, has_costs, is_bounded, price }
 import ./edges { cut_at, find_edges, is_edge }
-import ./inputs { has_costs, is_bounded, is_ranked, price, rank }
+import ./inputs { is_ranked, rank }
 import ./line_breaks { is_one_line, lines_read_back }
 import ./lookup { are_in_order, is_in_band }
 import ./problems
@@ -224,7 +225,7 @@ fn tally(members: [Example], action: Action) -> Band {
 
   var outcome_counts = List.filled(action.costs.size, 0)
   for example in members { outcome_counts[example.outcome] += 1 }
-  Band { action: action.name, size: members.size, outcome_counts, cost: action.cost_on(members) }
+  Band { action: action.name, size: members.size, outcome_counts, cost: cost_on(action, members) }
 }
 
 // Adding up the bands' costs can't overflow at any point along the way.

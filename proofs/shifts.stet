@@ -1,6 +1,7 @@
 // Why a shift's figures are those of the shifted cuts. Moving an edge to the next one takes a run
 // of examples from one band to another. Any bands between those two are empty, and stay so.
 
+import ../costs { cost_between, cost_of_bands }
 import ../edges { are_edges, parts_at }
 import ../inputs { Action, Example, is_ranked }
 import ../lookup { are_in_order }
@@ -9,8 +10,8 @@ import ../rules {
   are_neighbors, are_permitted, are_shifts, changes_band, has_example, is_missed_saving, is_shift,
   misses_no_multiple, shifted,
 }
-import ../search { cost_of_bands, is_unbeaten }
-import ../shifts { Shift, Shifts, are_moves, can_grow, cost_between, is_move }
+import ../search { is_unbeaten }
+import ../shifts { Shift, Shifts, are_moves, can_grow, is_move }
 import ../steps { is_on_step }
 import ./cuts { agree, count_is_in_slice, cut_is_at_an_edge, edge_of, sizes_agree, totals_agree }
 
