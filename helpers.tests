@@ -1,6 +1,6 @@
 // The example that the tests share: six payments, and a desk that accepts, reviews or rejects each.
 
-import ./thresholds { Action, Example }
+import ./inputs { Action, Example }
 
 pub const honest = 0
 pub const fraud = 1
