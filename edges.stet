@@ -1,8 +1,8 @@
 // Where bands may begin and end. An edge is a position in the ranked examples, and band i holds
-// ranked[edges[i]..edges[i + 1]].
+// ranked[edges[i]..edges[i + 1]]. Throughout the package, can_cut[at] says whether position `at` is
+// an edge.
 
-import ./inputs { Example, is_ranked }
-import ./reach { has_ends }
+import ./inputs { Action, Example, is_ranked, is_within }
 import ./rounding { roundest_between }
 import ./steps { holds_multiple, is_on_step, middle_multiple, multiple_between }
 
@@ -83,3 +83,28 @@ pub spec fn holds_cut(low: F64, high: F64, step: F64?) -> Bool {
 pub spec fn parts_at(ranked: [Example], cut: F64, edge: Int) -> Bool {
   not cut.is_nan() and every at, example in ranked { (example.score < cut) == (at < edge) }
 }
+
+// A band may always begin before the first example, and end after the last.
+pub spec fn has_ends(can_cut: [Bool]) -> Bool {
+  can_cut.size > 0 and can_cut[0] and can_cut[can_cut.size - 1]
+}
+
+// These edges part all the examples, and the first `count` bands are within their limits.
+pub spec fn meets_limits(can_cut: [Bool], actions: [Action], edges: [Int], count: Int) -> Bool {
+  edges.size == actions.size + 1
+    and edges[0] == 0
+    and edges[actions.size] == can_cut.size - 1
+    and (every edge in edges { 0 <= edge < can_cut.size and can_cut[edge] })
+    and every band, action in actions {
+      edges[band] <= edges[band + 1]
+        and if band < count { is_within(action, edges[band + 1] - edges[band]) }
+    }
+}
+
+// The same, for every band.
+pub spec fn is_split(can_cut: [Bool], actions: [Action], edges: [Int]) -> Bool {
+  meets_limits(can_cut, actions, edges, actions.size)
+}
+
+// Any other choice of edges. Unlike a List in code, it has no limit on its size.
+pub spec data Rival { edges: List<Int> }

@@ -1,6 +1,6 @@
 // Finds where each band can end within the size limits, or which action's limits can't be met.
-// Throughout, can_cut[at] says whether a band may begin or end at that position.
 
+import ./edges { Rival, has_ends, meets_limits }
 import ./inputs { Action, is_within }
 import ./problems { Misfit, Problem, Shortfall, is_outside_limits, is_under_minimum }
 
@@ -189,27 +189,6 @@ fn smallest_from(can_cut: [Bool], starts: Reach, lowest_end: Int, limit: Size) -
   smallest
 }
 
-// A band may always begin before the first example, and end after the last.
-pub spec fn has_ends(can_cut: [Bool]) -> Bool {
-  can_cut.size > 0 and can_cut[0] and can_cut[can_cut.size - 1]
-}
-
-// These edges part all the examples, and the first `count` bands are within their limits.
-pub spec fn meets_limits(can_cut: [Bool], actions: [Action], edges: [Int], count: Int) -> Bool {
-  edges.size == actions.size + 1
-    and edges[0] == 0
-    and edges[actions.size] == can_cut.size - 1
-    and (every edge in edges { 0 <= edge < can_cut.size and can_cut[edge] })
-    and every band, action in actions {
-      edges[band] <= edges[band + 1]
-        and if band < count { is_within(action, edges[band + 1] - edges[band]) }
-    }
-}
-
-pub spec fn is_split(can_cut: [Bool], actions: [Action], edges: [Int]) -> Bool {
-  meets_limits(can_cut, actions, edges, actions.size)
-}
-
 pub spec fn is_in(can_cut: [Bool], edges: Reach, at: Int) -> Bool {
   edges.first <= at < can_cut.size and can_cut[at] and (edges.marks.get(at - edges.first) else true)
 }
@@ -269,6 +248,3 @@ pub spec fn can_take(can_cut: [Bool], actions: [Action], band: Int, size: Int) -
       and rival.edges[band + 1] - rival.edges[band] == size
   }
 }
-
-// Any other choice of edges. Unlike a List in code, it has no limit on its size.
-pub spec data Rival { edges: List<Int> }

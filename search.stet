@@ -2,12 +2,10 @@
 // action.
 
 import ./costs { cost_before, cost_of_bands, has_costs, is_bounded }
+import ./edges { Rival, has_ends, is_split }
 import ./inputs { Action, Example, is_within }
 import ./problems { Problem }
-import ./reach {
-  Reach, Rival, are_reaches, can_end, has_ends, is_in, is_split, reachable_edges, rival_is_reached,
-  runs_out,
-}
+import ./reach { Reach, are_reaches, can_end, is_in, reachable_edges, rival_is_reached, runs_out }
 import ./window { cheapest_starts, is_start }
 
 part proofs/search

@@ -1,9 +1,8 @@
 // Works out what it would cost to move a cut.
 
 import ./costs { cost_between, cost_on, has_costs }
-import ./edges { are_edges, cut_at, edge_at_or_above, edge_at_or_below, parts_at }
+import ./edges { are_edges, cut_at, edge_at_or_above, edge_at_or_below, is_split, parts_at }
 import ./inputs { Action, Example, is_ranked, is_within }
-import ./reach { is_split }
 import ./steps { is_on_step }
 
 // The smallest move in each direction that changes an example's action. It's none if there are no

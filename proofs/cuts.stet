@@ -2,10 +2,9 @@
 // examples at some edges, and the two then have the same band sizes and costs.
 
 import ../costs { cost_before, cost_of_bands, price }
-import ../edges { are_edges, is_edge, parts_at }
+import ../edges { Rival, are_edges, is_edge, is_split, meets_limits, parts_at }
 import ../inputs { Action, Example, is_ranked }
 import ../lookup { is_in_band }
-import ../reach { Rival, is_split, meets_limits }
 import ../rules {
   are_outcome_counts, are_permitted, band_cost, band_size, misses_no_multiple, satisfy, total_cost,
 }

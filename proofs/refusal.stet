@@ -1,10 +1,10 @@
 // Why a refusal that's true of the edges is true of all cuts: both give a band the same sizes.
 
-import ../edges { are_edges, is_edge, parts_at }
+import ../edges { Rival, are_edges, is_edge, meets_limits, parts_at }
 import ../inputs { Action, Example, is_ranked }
 import ../lookup { are_in_order }
 import ../problems { Problem }
-import ../reach { Rival, are_nearest_sizes, can_take, meets_limits, runs_out }
+import ../reach { are_nearest_sizes, can_take, runs_out }
 import ../rules {
   Choice, are_nearest, are_permitted, band_size, can_get, is_misfit, is_shortfall,
   misses_no_multiple, satisfy,

@@ -2,10 +2,9 @@
 // of examples from one band to another. Any bands between those two are empty, and stay so.
 
 import ../costs { cost_between, cost_of_bands }
-import ../edges { are_edges, parts_at }
+import ../edges { Rival, are_edges, is_split, parts_at }
 import ../inputs { Action, Example, is_ranked }
 import ../lookup { are_in_order }
-import ../reach { Rival, is_split }
 import ../rules {
   are_neighbors, are_permitted, are_shifts, changes_band, has_example, is_missed_saving, is_shift,
   misses_no_multiple, shifted,
