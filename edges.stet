@@ -106,5 +106,5 @@ pub spec fn is_split(can_cut: [Bool], actions: [Action], edges: [Int]) -> Bool {
   meets_limits(can_cut, actions, edges, actions.size)
 }
 
-// Any other choice of edges. Unlike a List in code, it has no limit on its size.
-pub spec data Rival { edges: List<Int> }
+// Any choice of edges. Unlike a List in code, it has no limit on its size.
+pub spec data EdgeChoice { edges: List<Int> }

@@ -1,6 +1,6 @@
 // Finds where each band can end within the size limits, or which action's limits can't be met.
 
-import ./edges { Rival, has_ends, meets_limits }
+import ./edges { EdgeChoice, has_ends, meets_limits }
 import ./inputs { Action, is_within }
 import ./problems { Misfit, Problem, Shortfall, is_outside_limits, is_under_minimum }
 
@@ -39,7 +39,8 @@ pub fn reachable_edges(can_cut: [Bool], actions: [Action]) -> List<Reach> fails 
     ends = band_ends(can_cut, reaches[band], action)
     if lowest_from(can_cut, ends, lowest_end) is none {
       prove every size: Int {
-        can_take(can_cut, actions, band, size) == has_size(can_cut, reaches[band], lowest_end, size)
+        edges_give_size(can_cut, actions, band, size)
+          == has_size(can_cut, reaches[band], lowest_end, size)
       } by {
         sizes_are_complete(can_cut, actions, reaches, band, lowest_end, size)
       }
@@ -105,7 +106,7 @@ fn refusal(
   }
 
   proved require every size: Int {
-    can_take(can_cut, actions, position, size) == has_size(can_cut, starts, lowest_end, size)
+    edges_give_size(can_cut, actions, position, size) == has_size(can_cut, starts, lowest_end, size)
   }
 
   claim runs_out(can_cut, actions, result)
@@ -218,33 +219,33 @@ pub spec fn are_reaches(can_cut: [Bool], actions: [Action], reaches: [Reach]) ->
 pub spec fn runs_out(can_cut: [Bool], actions: [Action], problem: Problem) -> Bool {
   match problem {
     :band_too_small(shortfall) => is_under_minimum(actions, shortfall)
-      and are_nearest_sizes(can_cut, actions, shortfall.position, shortfall.available, none)
+      and are_nearest_by_edges(can_cut, actions, shortfall.position, shortfall.available, none)
     :no_size_fits(misfit) => is_outside_limits(actions, misfit)
-      and are_nearest_sizes(can_cut, actions, misfit.position, misfit.below, misfit.above)
+      and are_nearest_by_edges(can_cut, actions, misfit.position, misfit.below, misfit.above)
     else => false
   }
 }
 
-pub spec fn are_nearest_sizes(
+pub spec fn are_nearest_by_edges(
   can_cut: [Bool],
   actions: [Action],
   band: Int,
   below: Int?,
   above: Int?,
 ) -> Bool {
-  (if below is some(size) { can_take(can_cut, actions, band, size) })
-    and (if above is some(size) { can_take(can_cut, actions, band, size) })
+  (if below is some(size) { edges_give_size(can_cut, actions, band, size) })
+    and (if above is some(size) { edges_give_size(can_cut, actions, band, size) })
     and every size in 0..can_cut.size {
-      if can_take(can_cut, actions, band, size) {
+      if edges_give_size(can_cut, actions, band, size) {
         (below is some(low) and size <= low) or (above is some(high) and high <= size)
       }
     }
 }
 
-// A band can have this size while those before it are within their limits.
-pub spec fn can_take(can_cut: [Bool], actions: [Action], band: Int, size: Int) -> Bool {
-  0 <= band < actions.size and any rival: Rival {
-    meets_limits(can_cut, actions, rival.edges, band)
-      and rival.edges[band + 1] - rival.edges[band] == size
+// Some edges give a band this size, while the bands before it are within their limits.
+pub spec fn edges_give_size(can_cut: [Bool], actions: [Action], band: Int, size: Int) -> Bool {
+  0 <= band < actions.size and any choice: EdgeChoice {
+    meets_limits(can_cut, actions, choice.edges, band)
+      and choice.edges[band + 1] - choice.edges[band] == size
   }
 }

@@ -137,18 +137,18 @@ pub spec fn is_shortfall(
   shortfall: Shortfall,
 ) -> Bool {
   is_under_minimum(actions, shortfall)
-    and are_nearest(examples, actions, step, shortfall.position, shortfall.available, none)
+    and are_nearest_by_cuts(examples, actions, step, shortfall.position, shortfall.available, none)
 }
 
 // The same, for an action whose limits lie between the sizes that it can get, or below them all.
 pub spec fn is_misfit(examples: [Example], actions: [Action], step: F64?, misfit: Misfit) -> Bool {
   is_outside_limits(actions, misfit)
-    and are_nearest(examples, actions, step, misfit.position, misfit.below, misfit.above)
+    and are_nearest_by_cuts(examples, actions, step, misfit.position, misfit.below, misfit.above)
 }
 
 // With the earlier bands within their limits, this one can have each size that's given, and none
 // between them. If one isn't given, it can have none on that side of the other.
-pub spec fn are_nearest(
+pub spec fn are_nearest_by_cuts(
   examples: [Example],
   actions: [Action],
   step: F64?,
@@ -156,23 +156,25 @@ pub spec fn are_nearest(
   below: Int?,
   above: Int?,
 ) -> Bool {
-  (if below is some(size) { can_get(examples, actions, step, band, size) })
-    and (if above is some(size) { can_get(examples, actions, step, band, size) })
+  (if below is some(size) { cuts_give_size(examples, actions, step, band, size) })
+    and (if above is some(size) { cuts_give_size(examples, actions, step, band, size) })
     and every size in 0..examples.size + 1 {
-      if misses_no_multiple(examples, step) and can_get(examples, actions, step, band, size) {
+      if misses_no_multiple(examples, step)
+          and cuts_give_size(examples, actions, step, band, size) {
         (below is some(low) and size <= low) or (above is some(high) and high <= size)
       }
     }
 }
 
-pub spec fn can_get(
+// Some cuts give a band this size, while the bands before it are within their limits.
+pub spec fn cuts_give_size(
   examples: [Example],
   actions: [Action],
   step: F64?,
   band: Int,
   size: Int,
 ) -> Bool {
-  any choice: Choice {
+  any choice: CutChoice {
     satisfy(examples, actions, step, choice.cuts, band)
       and band_size(examples, choice.cuts, band) == size
   }
@@ -195,4 +197,4 @@ pub spec fn misses_no_multiple(examples: [Example], step: F64?) -> Bool {
 }
 
 // Any choice of cuts. Unlike a List in code, it has no limit on its size.
-pub spec data Choice { cuts: List<F64> }
+pub spec data CutChoice { cuts: List<F64> }

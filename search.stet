@@ -2,10 +2,10 @@
 // action.
 
 import ./costs { cost_before, cost_of_bands, has_costs, is_bounded }
-import ./edges { Rival, has_ends, is_split }
+import ./edges { EdgeChoice, has_ends, is_split }
 import ./inputs { Action, Example, is_within }
 import ./problems { Problem }
-import ./reach { Reach, are_reaches, can_end, is_in, reachable_edges, rival_is_reached, runs_out }
+import ./reach { Reach, are_reaches, can_end, edge_is_reached, is_in, reachable_edges, runs_out }
 import ./window { cheapest_starts, is_start }
 
 part proofs/search
@@ -40,18 +40,18 @@ pub fn cheapest_edges(ranked: [Example], can_cut: [Bool], actions: [Action]) -> 
 
     invariant every end in 0..costs.size { costs[end] == traced_cost(ranked, actions, starts, end) }
 
-    invariant every rival: Rival {
-      if is_split(can_cut, actions, rival.edges) {
-        costs[rival.edges[band]] <= cost_of_bands(ranked, actions, rival.edges, band)
+    invariant every choice: EdgeChoice {
+      if is_split(can_cut, actions, choice.edges) {
+        costs[choice.edges[band]] <= cost_of_bands(ranked, actions, choice.edges, band)
       }
     }
 
-    prove every rival: Rival {
-      if is_split(can_cut, actions, rival.edges) {
-        is_start(can_cut, reaches[band], actions[band], rival.edges[band + 1], rival.edges[band])
+    prove every choice: EdgeChoice {
+      if is_split(can_cut, actions, choice.edges) {
+        is_start(can_cut, reaches[band], actions[band], choice.edges[band + 1], choice.edges[band])
       }
     } by {
-      rival_is_reached(can_cut, actions, reaches, rival.edges, actions.size, band)
+      edge_is_reached(can_cut, actions, reaches, choice.edges, actions.size, band)
     }
 
     stage = add_band(ranked, can_cut, reaches[band], actions[band], costs)
@@ -135,10 +135,10 @@ pub spec fn is_unbeaten(
   actions: [Action],
   edges: [Int],
 ) -> Bool {
-  every rival: Rival {
-    if is_split(can_cut, actions, rival.edges) {
+  every choice: EdgeChoice {
+    if is_split(can_cut, actions, choice.edges) {
       cost_of_bands(ranked, actions, edges, actions.size)
-        <= cost_of_bands(ranked, actions, rival.edges, actions.size)
+        <= cost_of_bands(ranked, actions, choice.edges, actions.size)
     }
   }
 }

@@ -2,7 +2,7 @@
 // examples at some edges, and the two then have the same band sizes and costs.
 
 import ../costs { cost_before, cost_of_bands, price }
-import ../edges { Rival, are_edges, is_edge, is_split, meets_limits, parts_at }
+import ../edges { EdgeChoice, are_edges, is_edge, is_split, meets_limits, parts_at }
 import ../inputs { Action, Example, is_ranked }
 import ../lookup { is_in_band }
 import ../rules {
@@ -155,9 +155,9 @@ pub proof fn totals_agree(
 
 // Some edges that the search considers have this cost.
 pub spec fn is_searched(ranked: [Example], can_cut: [Bool], actions: [Action], cost: Int) -> Bool {
-  any rival: Rival {
-    is_split(can_cut, actions, rival.edges)
-      and cost == cost_of_bands(ranked, actions, rival.edges, actions.size)
+  any choice: EdgeChoice {
+    is_split(can_cut, actions, choice.edges)
+      and cost == cost_of_bands(ranked, actions, choice.edges, actions.size)
   }
 }
 

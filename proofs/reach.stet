@@ -18,7 +18,7 @@ spec fn has_size(can_cut: [Bool], starts: Reach, lowest_end: Int, size: Int) -> 
   }
 }
 
-pub proof fn rival_is_reached(
+pub proof fn edge_is_reached(
   can_cut: [Bool],
   actions: [Action],
   reaches: [Reach],
@@ -31,7 +31,7 @@ pub proof fn rival_is_reached(
   claim is_in(can_cut, reaches[band], edges[band])
 
   if band > 0 {
-    rival_is_reached(can_cut, actions, reaches, edges, count, band - 1)
+    edge_is_reached(can_cut, actions, reaches, edges, count, band - 1)
   }
 }
 
@@ -46,7 +46,7 @@ spec fn is_path(can_cut: [Bool], actions: [Action], edges: [Int], bands: Int, en
 }
 
 spec fn has_path(can_cut: [Bool], actions: [Action], bands: Int, end: Int) -> Bool {
-  any path: Rival { is_path(can_cut, actions, path.edges, bands, end) }
+  any path: EdgeChoice { is_path(can_cut, actions, path.edges, bands, end) }
 }
 
 proof fn reached_has_path(
@@ -62,7 +62,7 @@ proof fn reached_has_path(
   claim has_path(can_cut, actions, band, end)
 
   if band == 0 {
-    empty = Rival { edges: [0] }
+    empty = EdgeChoice { edges: [0] }
     prove is_path(can_cut, actions, empty.edges, band, end)
   } else {
     prove can_end(can_cut, reaches[band - 1], actions[band - 1], end)
@@ -82,12 +82,12 @@ proof fn path_grows(can_cut: [Bool], actions: [Action], band: Int, start: Int, e
   require 0 <= end < can_cut.size, can_cut[end], is_within(actions[band], end - start)
   claim has_path(can_cut, actions, band + 1, end)
 
-  prove every path: Rival {
+  prove every path: EdgeChoice {
     if is_path(can_cut, actions, path.edges, band, start) {
       has_path(can_cut, actions, band + 1, end)
     }
   } by {
-    longer = Rival { edges: path.edges + [end] }
+    longer = EdgeChoice { edges: path.edges + [end] }
     prove is_path(can_cut, actions, longer.edges, band + 1, end)
   }
 }
@@ -97,15 +97,15 @@ proof fn path_is_completed(can_cut: [Bool], actions: [Action], band: Int, start:
   require has_ends(can_cut), 0 <= band < actions.size, has_path(can_cut, actions, band, start)
   require 0 <= start <= end < can_cut.size, can_cut[end]
   require if band == actions.size - 1 { end == can_cut.size - 1 }
-  claim can_take(can_cut, actions, band, end - start)
+  claim edges_give_size(can_cut, actions, band, end - start)
 
-  prove every path: Rival {
+  prove every path: EdgeChoice {
     if is_path(can_cut, actions, path.edges, band, start) {
-      can_take(can_cut, actions, band, end - start)
+      edges_give_size(can_cut, actions, band, end - start)
     }
   } by {
     rest = range_list(band + 1, actions.size).map(_ => can_cut.size - 1)
-    whole = Rival { edges: path.edges + [end] + rest }
+    whole = EdgeChoice { edges: path.edges + [end] + rest }
     prove meets_limits(can_cut, actions, whole.edges, band)
     prove whole.edges[band] == start and whole.edges[band + 1] == end
   }
@@ -122,20 +122,21 @@ proof fn sizes_are_complete(
   require has_ends(can_cut), are_reaches(can_cut, actions, reaches)
   require 0 <= band < actions.size, band < reaches.size
   require lowest_end == if band == actions.size - 1 { can_cut.size - 1 } else { 0 }
-  claim can_take(can_cut, actions, band, size) == has_size(can_cut, reaches[band], lowest_end, size)
+  claim edges_give_size(can_cut, actions, band, size)
+    == has_size(can_cut, reaches[band], lowest_end, size)
 
-  prove every rival: Rival {
-    if meets_limits(can_cut, actions, rival.edges, band) {
-      is_band(can_cut, reaches[band], lowest_end, rival.edges[band], rival.edges[band + 1])
+  prove every choice: EdgeChoice {
+    if meets_limits(can_cut, actions, choice.edges, band) {
+      is_band(can_cut, reaches[band], lowest_end, choice.edges[band], choice.edges[band + 1])
     }
   } by {
-    rival_is_reached(can_cut, actions, reaches, rival.edges, band, band)
+    edge_is_reached(can_cut, actions, reaches, choice.edges, band, band)
   }
 
   prove every start in 0..can_cut.size {
     every end in 0..can_cut.size {
       if is_band(can_cut, reaches[band], lowest_end, start, end) {
-        can_take(can_cut, actions, band, end - start)
+        edges_give_size(can_cut, actions, band, end - start)
       }
     }
   } by {

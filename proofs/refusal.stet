@@ -1,12 +1,12 @@
 // Why a refusal that's true of the edges is true of all cuts: both give a band the same sizes.
 
-import ../edges { Rival, are_edges, is_edge, meets_limits, parts_at }
+import ../edges { EdgeChoice, are_edges, is_edge, meets_limits, parts_at }
 import ../inputs { Action, Example, is_ranked }
 import ../lookup { are_in_order }
 import ../problems { Problem }
-import ../reach { are_nearest_sizes, can_take, runs_out }
+import ../reach { are_nearest_by_edges, edges_give_size, runs_out }
 import ../rules {
-  Choice, are_nearest, are_permitted, band_size, can_get, is_misfit, is_shortfall,
+  CutChoice, are_nearest_by_cuts, are_permitted, band_size, cuts_give_size, is_misfit, is_shortfall,
   misses_no_multiple, satisfy,
 }
 import ../steps { is_on_step, middle_multiple }
@@ -69,7 +69,7 @@ proof fn nothing_is_permitted(
   below: Int?,
   above: Int?,
 ) {
-  require 0 <= band < actions.size, are_nearest(examples, actions, step, band, below, above)
+  require 0 <= band < actions.size, are_nearest_by_cuts(examples, actions, step, band, below, above)
   require if below is some(size) { size < actions[band].min_size }
   require if above is some(size) { actions[band].max_size is some(most) and most < size }
   claim permits_nothing(examples, actions, step)
@@ -77,7 +77,7 @@ proof fn nothing_is_permitted(
   prove every cuts: List<F64> {
     if are_permitted(examples, actions, step, cuts) { not misses_no_multiple(examples, step) }
   } by {
-    prove can_get(examples, actions, step, band, band_size(examples, cuts, band))
+    prove cuts_give_size(examples, actions, step, band, band_size(examples, cuts, band))
   }
 }
 
@@ -92,25 +92,25 @@ proof fn nearest_agree(
   above: Int?,
 ) {
   require is_permutation(ranked, examples), is_ranked(ranked), are_edges(ranked, step, can_cut)
-  require 0 <= band < actions.size, are_nearest_sizes(can_cut, actions, band, below, above)
-  claim are_nearest(examples, actions, step, band, below, above)
+  require 0 <= band < actions.size, are_nearest_by_edges(can_cut, actions, band, below, above)
+  claim are_nearest_by_cuts(examples, actions, step, band, below, above)
 
-  prove every choice: Choice {
+  prove every choice: CutChoice {
     if misses_no_multiple(examples, step) and satisfy(examples, actions, step, choice.cuts, band) {
-      can_take(can_cut, actions, band, band_size(examples, choice.cuts, band))
+      edges_give_size(can_cut, actions, band, band_size(examples, choice.cuts, band))
     }
   } by {
-    rival = Rival { edges: edges_of(ranked, choice.cuts) }
+    parted = EdgeChoice { edges: edges_of(ranked, choice.cuts) }
     cuts_meet_limits(examples, ranked, step, can_cut, actions, choice.cuts, band)
-    sizes_agree(examples, ranked, choice.cuts, rival.edges)
+    sizes_agree(examples, ranked, choice.cuts, parted.edges)
   }
 
-  prove every rival: Rival {
-    if meets_limits(can_cut, actions, rival.edges, band) {
-      can_get(examples, actions, step, band, rival.edges[band + 1] - rival.edges[band])
+  prove every choice: EdgeChoice {
+    if meets_limits(can_cut, actions, choice.edges, band) {
+      cuts_give_size(examples, actions, step, band, choice.edges[band + 1] - choice.edges[band])
     }
   } by {
-    edges_have_cuts(examples, ranked, step, can_cut, actions, rival.edges, band)
+    edges_have_cuts(examples, ranked, step, can_cut, actions, choice.edges, band)
   }
 }
 
@@ -125,9 +125,9 @@ proof fn edges_have_cuts(
 ) {
   require is_permutation(ranked, examples), is_ranked(ranked), are_edges(ranked, step, can_cut)
   require 0 <= band < actions.size, meets_limits(can_cut, actions, edges, band)
-  claim can_get(examples, actions, step, band, edges[band + 1] - edges[band])
+  claim cuts_give_size(examples, actions, step, band, edges[band + 1] - edges[band])
 
-  found = Choice {
+  found = CutChoice {
     cuts: range_list(0, actions.size - 1).map(at => some_cut(ranked, step, edges[at + 1])),
   }
 

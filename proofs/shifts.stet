@@ -2,7 +2,7 @@
 // of examples from one band to another. Any bands between those two are empty, and stay so.
 
 import ../costs { cost_between, cost_of_bands }
-import ../edges { Rival, are_edges, is_split, parts_at }
+import ../edges { EdgeChoice, are_edges, is_split, parts_at }
 import ../inputs { Action, Example, is_ranked }
 import ../lookup { are_in_order }
 import ../rules {
@@ -194,9 +194,9 @@ proof fn move_is_shift(
   }
 
   // The search has already considered any shift that's permitted.
-  rival = Rival { edges: new_edges }
+  choice = EdgeChoice { edges: new_edges }
   prove if are_permitted(examples, actions, step, new_cuts) {
-    is_split(can_cut, actions, rival.edges)
+    is_split(can_cut, actions, choice.edges)
   } by {
     sizes_agree(examples, ranked, new_cuts, new_edges)
   }
