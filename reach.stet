@@ -7,7 +7,8 @@ import ./problems { Misfit, Problem, Shortfall, is_outside_limits, is_under_mini
 part proofs/reach
 
 // A set of edges. It has none before `first`, then those that are marked, and then all the rest. So
-// a band with no maximum needs no marks, and costs neither time nor memory here.
+// a band with no maximum needs no marks, and costs neither time nor memory here. Throughout the
+// package, `starts` is the Reach where a band can start.
 pub data Reach { first: Size, marks: List<Bool> = [] }
 
 pub fn Reach.has(self, can_cut: [Bool], at: Int) -> Bool {
@@ -54,12 +55,12 @@ pub fn reachable_edges(can_cut: [Bool], actions: [Action]) -> List<Reach> fails 
   reaches
 }
 
-fn lowest_from(can_cut: [Bool], edges: Reach, from: Int) -> Int? {
-  claim if result is some(found) { from <= found and is_in(can_cut, edges, found) }
-  claim every at in from..(result else can_cut.size) { not is_in(can_cut, edges, at) }
+fn lowest_from(can_cut: [Bool], reach: Reach, from: Int) -> Int? {
+  claim if result is some(found) { from <= found and is_in(can_cut, reach, found) }
+  claim every at in from..(result else can_cut.size) { not is_in(can_cut, reach, at) }
 
-  for at in max(from, edges.first)..can_cut.size {
-    if edges.has(can_cut, at) { return at }
+  for at in max(from, reach.first)..can_cut.size {
+    if reach.has(can_cut, at) { return at }
   }
 
   none
@@ -190,8 +191,8 @@ fn smallest_from(can_cut: [Bool], starts: Reach, lowest_end: Int, limit: Size) -
   smallest
 }
 
-pub spec fn is_in(can_cut: [Bool], edges: Reach, at: Int) -> Bool {
-  edges.first <= at < can_cut.size and can_cut[at] and (edges.marks.get(at - edges.first) else true)
+pub spec fn is_in(can_cut: [Bool], reach: Reach, at: Int) -> Bool {
+  reach.first <= at < can_cut.size and can_cut[at] and (reach.marks.get(at - reach.first) else true)
 }
 
 pub spec fn can_end(can_cut: [Bool], starts: Reach, action: Action, end: Int) -> Bool {

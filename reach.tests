@@ -5,7 +5,7 @@ fn reached(picture: Str, actions: [Action]) -> List<List<Int>> {
 
   can_cut = gaps(picture)
   positions = List.filled_by(can_cut.size, at => at)
-  reachable_edges(can_cut, actions).map(edges => positions.filter(at => edges.has(can_cut, at)))
+  reachable_edges(can_cut, actions).map(reach => positions.filter(at => reach.has(can_cut, at)))
 }
 
 test "with no maximum, a band can end at any edge that gives it its minimum" {

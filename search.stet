@@ -11,9 +11,9 @@ import ./window { cheapest_starts, is_start }
 part proofs/search
 
 // The cheapest ways to fill the bands so far. If the latest band ends at `end`, they cost
-// costs[end] in all, and that band starts at starts[end]. Ends that can't be reached within the
-// limits are never chosen.
-type Stage { costs: List<i128>, starts: List<Int> }
+// costs[end] in all, and that band starts at best_starts[end]. Ends that can't be reached within
+// the limits are never chosen.
+type Stage { costs: List<i128>, best_starts: List<Int> }
 
 // Returns the cheapest edges that meet the size limits. If several tie, it returns the lowest.
 pub fn cheapest_edges(ranked: [Example], can_cut: [Bool], actions: [Action]) -> List<Int>
@@ -28,17 +28,19 @@ pub fn cheapest_edges(ranked: [Example], can_cut: [Bool], actions: [Action]) -> 
 
   reaches = reachable_edges(can_cut, actions)
 
-  var costs = running_costs(ranked, actions[0]), starts = List<List<Int>>()
+  // The trail has each stage's best_starts. It begins with the second band's, since the first band
+  // always starts at 0.
+  var costs = running_costs(ranked, actions[0]), trail = List<List<Int>>()
   for band in 1..actions.size {
-    invariant costs.size == ranked.size + 1 and starts.size == band - 1 and are_bounded(costs)
+    invariant costs.size == ranked.size + 1 and trail.size == band - 1 and are_bounded(costs)
 
     // Every start that's recorded makes a permitted band, following them back gives these costs,
     // and no other edges get to the same end for less.
-    invariant every at in 0..starts.size {
-      are_starts(can_cut, reaches[at + 1], actions[at + 1], starts[at])
+    invariant every at in 0..trail.size {
+      are_starts(can_cut, reaches[at + 1], actions[at + 1], trail[at])
     }
 
-    invariant every end in 0..costs.size { costs[end] == traced_cost(ranked, actions, starts, end) }
+    invariant every end in 0..costs.size { costs[end] == traced_cost(ranked, actions, trail, end) }
 
     invariant every choice: EdgeChoice {
       if is_split(can_cut, actions, choice.edges) {
@@ -56,12 +58,12 @@ pub fn cheapest_edges(ranked: [Example], can_cut: [Bool], actions: [Action]) -> 
 
     stage = add_band(ranked, can_cut, reaches[band], actions[band], costs)
     costs = stage.costs
-    starts.push(stage.starts)
+    trail.push(stage.best_starts)
   }
 
-  edges = trace_back(starts, ranked.size)
-  proof trace_has_its_cost(ranked, actions, starts, edges, starts.size)
-  proof trace_is_split(can_cut, actions, reaches, starts, edges)
+  edges = trace_back(trail, ranked.size)
+  proof trace_has_its_cost(ranked, actions, trail, edges, trail.size)
+  proof trace_is_split(can_cut, actions, reaches, trail, edges)
   edges
 }
 
@@ -69,21 +71,22 @@ pub fn cheapest_edges(ranked: [Example], can_cut: [Bool], actions: [Action]) -> 
 fn add_band(
   ranked: [Example],
   can_cut: [Bool],
-  reached: Reach,
+  starts: Reach,
   action: Action,
   take earlier: List<i128>,
 ) -> Stage {
   proved require earlier.size == ranked.size + 1, can_cut.size == earlier.size
   proved require has_costs(action, ranked), are_bounded(earlier), is_within(action, action.min_size)
-  claim are_bounded(result.costs) and are_positions(result.starts, ranked.size)
-  claim result.costs.size == can_cut.size and are_starts(can_cut, reached, action, result.starts)
+  claim are_bounded(result.costs) and are_positions(result.best_starts, ranked.size)
+  claim result.costs.size == can_cut.size
+    and are_starts(can_cut, starts, action, result.best_starts)
   claim every end in 0..can_cut.size {
-    result.costs[end] == cost_through(ranked, action, old earlier, result.starts[end], end)
+    result.costs[end] == cost_through(ranked, action, old earlier, result.best_starts[end], end)
   }
 
   claim every end in 0..can_cut.size {
     every start in 0..can_cut.size {
-      if is_start(can_cut, reached, action, end, start) {
+      if is_start(can_cut, starts, action, end, start) {
         result.costs[end] <= cost_through(ranked, action, old earlier, start, end)
       }
     }
@@ -93,13 +96,13 @@ fn add_band(
   // starts is cheaper doesn't depend on the end.
   var costs = running_costs(ranked, action), start_costs = earlier
   for start in 0..costs.size { start_costs[start] -= costs[start] }
-  starts = cheapest_starts(can_cut, reached, action, start_costs)
-  for end, start in starts { costs[end] += start_costs[start] }
+  best_starts = cheapest_starts(can_cut, starts, action, start_costs)
+  for end, start in best_starts { costs[end] += start_costs[start] }
   prove every end, cost in costs { is_bounded(cost, end) } by {
-    cost_is_bounded(ranked, action, starts[end], end)
+    cost_is_bounded(ranked, action, best_starts[end], end)
   }
 
-  Stage { costs, starts }
+  Stage { costs, best_starts }
 }
 
 // Item n is the cost of taking the action on the first n examples. No sum of Ints overflows an
@@ -117,14 +120,15 @@ fn running_costs(ranked: [Example], action: Action) -> List<i128> {
   running
 }
 
-// Each band ends where the next one starts. The first starts at 0, so starts[0] is for the second.
-fn trace_back(starts: [List<Int>], last_edge: Int) -> List<Int> {
-  proved require 0 <= last_edge, every row in starts { are_positions(row, last_edge) }
-  claim is_trace(starts, result) and result[starts.size + 1] == last_edge
+// Each band ends where the next one starts.
+fn trace_back(trail: [List<Int>], last_edge: Int) -> List<Int> {
+  proved require 0 <= last_edge,
+    every best_starts in trail { are_positions(best_starts, last_edge) }
+  claim is_trace(trail, result) and result[trail.size + 1] == last_edge
 
-  var edges = List.filled(starts.size + 2, 0)
-  edges[starts.size + 1] = last_edge
-  for at in reverse 0..starts.size { edges[at + 1] = starts[at][edges[at + 2]] }
+  var edges = List.filled(trail.size + 2, 0)
+  edges[trail.size + 1] = last_edge
+  for at in reverse 0..trail.size { edges[at + 1] = trail[at][edges[at + 2]] }
   edges
 }
 

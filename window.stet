@@ -12,13 +12,13 @@ pub fn cheapest_starts(can_cut: [Bool], starts: Reach, action: Action, costs: [i
 
   if action.max_size is none { return cheapest_so_far(can_cut, starts, action, costs) }
 
-  var cheapest = List.filled(costs.size, 0)
+  var best_starts = List.filled(costs.size, 0)
 
   // The starts that are the cheapest now, or may be once those before them are too far behind. They
   // go from the lowest to the highest, and also from the cheapest to the dearest.
   var queue = Deque<Int>()
   for end in action.min_size..costs.size {
-    invariant every done, best in cheapest {
+    invariant every done, best in best_starts {
       if done < end { is_cheapest(can_cut, starts, action, costs, done, best) } else { best == 0 }
     }
 
@@ -40,10 +40,10 @@ pub fn cheapest_starts(can_cut: [Bool], starts: Reach, action: Action, costs: [i
     if starts.has(can_cut, start) { enqueue(edit queue, costs, start) }
 
     prove is_cheapest(can_cut, starts, action, costs, end, queue.items().first() else 0)
-    if queue.first() is some(best) { cheapest[end] = best }
+    if queue.first() is some(best) { best_starts[end] = best }
   }
 
-  cheapest
+  best_starts
 }
 
 // A start that costs more than this later one can never be the cheapest again.
@@ -76,7 +76,7 @@ fn cheapest_so_far(can_cut: [Bool], starts: Reach, action: Action, costs: [i128]
   claim result.size == costs.size
   claim every end, best in result { is_cheapest(can_cut, starts, action, costs, end, best) }
 
-  var cheapest = List.filled(costs.size, 0), best: Int? = none
+  var best_starts = List.filled(costs.size, 0), best: Int? = none
   for start in 0..costs.size - action.min_size {
     invariant if best is some(found) { 0 <= found < start and is_in(can_cut, starts, found) }
     invariant every other in 0..start {
@@ -85,10 +85,10 @@ fn cheapest_so_far(can_cut: [Bool], starts: Reach, action: Action, costs: [i128]
 
     is_cheaper = if best is some(other) { costs[start] < costs[other] } else { true }
     if is_cheaper and starts.has(can_cut, start) { best = start }
-    if best is some(found) { cheapest[start + action.min_size] = found }
+    if best is some(found) { best_starts[start + action.min_size] = found }
   }
 
-  cheapest
+  best_starts
 }
 
 pub spec fn is_start(can_cut: [Bool], starts: Reach, action: Action, end: Int, start: Int) -> Bool {

@@ -16,52 +16,50 @@ spec fn cost_through(
 }
 
 // Each end that the band can reach has a start that makes a permitted band.
-spec fn are_starts(can_cut: [Bool], reached: Reach, action: Action, starts: [Int]) -> Bool {
-  starts.size == can_cut.size and every end, start in starts {
-    if can_end(can_cut, reached, action, end) { is_start(can_cut, reached, action, end, start) }
+spec fn are_starts(can_cut: [Bool], starts: Reach, action: Action, best_starts: [Int]) -> Bool {
+  best_starts.size == can_cut.size and every end, start in best_starts {
+    if can_end(can_cut, starts, action, end) { is_start(can_cut, starts, action, end, start) }
   }
 }
 
 // The cost of the bands that are found by following the starts back from an end.
-spec fn traced_cost(ranked: [Example], actions: [Action], starts: [List<Int>], end: Int) -> Int {
-  action = actions.get(starts.size) else return 0
-  latest = starts.last() else return cost_before(ranked, action, end)
+spec fn traced_cost(ranked: [Example], actions: [Action], trail: [List<Int>], end: Int) -> Int {
+  action = actions.get(trail.size) else return 0
+  latest = trail.last() else return cost_before(ranked, action, end)
   start = latest.get(end) else return 0
-  traced_cost(ranked, actions, starts[..starts.size - 1], start)
+  traced_cost(ranked, actions, trail[..trail.size - 1], start)
     + cost_before(ranked, action, end)
     - cost_before(ranked, action, start)
 }
 
-spec fn is_trace(starts: [List<Int>], edges: [Int]) -> Bool {
-  edges.size == starts.size + 2
+spec fn is_trace(trail: [List<Int>], edges: [Int]) -> Bool {
+  edges.size == trail.size + 2
     and edges[0] == 0
-    and every at in 0..starts.size { starts[at].get(edges[at + 2]) == edges[at + 1] }
+    and every at in 0..trail.size { trail[at].get(edges[at + 2]) == edges[at + 1] }
 }
 
 proof fn trace_has_its_cost(
   ranked: [Example],
   actions: [Action],
-  starts: [List<Int>],
+  trail: [List<Int>],
   edges: [Int],
   count: Int,
 ) {
-  require is_trace(starts, edges), actions.size == starts.size + 1, 0 <= count <= starts.size
+  require is_trace(trail, edges), actions.size == trail.size + 1, 0 <= count <= trail.size
   claim cost_of_bands(ranked, actions, edges, count + 1)
-    == traced_cost(ranked, actions, starts[..count], edges[count + 1])
+    == traced_cost(ranked, actions, trail[..count], edges[count + 1])
 
-  if count > 0 {
-    trace_has_its_cost(ranked, actions, starts, edges, count - 1)
-  }
+  if count > 0 { trace_has_its_cost(ranked, actions, trail, edges, count - 1) }
 }
 
 proof fn trace_is_split(
   can_cut: [Bool],
   actions: [Action],
   reaches: [Reach],
-  starts: [List<Int>],
+  trail: [List<Int>],
   edges: [Int],
 ) {
-  require is_whole_trace(can_cut, actions, reaches, starts, edges)
+  require is_whole_trace(can_cut, actions, reaches, trail, edges)
   claim is_split(can_cut, actions, edges)
 
   prove every band in 0..actions.size {
@@ -74,23 +72,23 @@ spec fn is_whole_trace(
   can_cut: [Bool],
   actions: [Action],
   reaches: [Reach],
-  starts: [List<Int>],
+  trail: [List<Int>],
   edges: [Int],
 ) -> Bool {
-  is_trace(starts, edges)
-    and actions.size == starts.size + 1
+  is_trace(trail, edges)
+    and actions.size == trail.size + 1
     and reaches.size == edges.size
     and are_reaches(can_cut, actions, reaches)
     and edges[actions.size] == can_cut.size - 1
     and is_in(can_cut, reaches[actions.size], can_cut.size - 1)
-    and every at in 0..starts.size {
-      are_starts(can_cut, reaches[at + 1], actions[at + 1], starts[at])
+    and every at in 0..trail.size {
+      are_starts(can_cut, reaches[at + 1], actions[at + 1], trail[at])
     }
 }
 
 // Each position up to the last has a start, which is such a position too.
-spec fn are_positions(starts: [Int], last: Int) -> Bool {
-  starts.size == last + 1 and every start in starts { 0 <= start <= last }
+spec fn are_positions(best_starts: [Int], last: Int) -> Bool {
+  best_starts.size == last + 1 and every start in best_starts { 0 <= start <= last }
 }
 
 // Item n could be the cost of n examples.
