@@ -1,10 +1,7 @@
-// Finds where each band can end within the size limits, or which action's limits can't be met.
+// Finds where each band can start and end within the size limits.
 
-import ./edges { EdgeChoice, has_ends, meets_limits }
+import ./edges { has_ends, meets_limits }
 import ./inputs { Action, is_within }
-import ./problems { Misfit, Problem, Shortfall, is_outside_limits, is_under_minimum }
-
-part proofs/reach
 
 // A set of edges. It has none before `first`, then those that are marked, and then all the rest. So
 // a band with no maximum needs no marks, and costs neither time nor memory here. Throughout the
@@ -20,14 +17,15 @@ pub fn Reach.has(self, can_cut: [Bool], at: Int) -> Bool {
 }
 
 // Item n has the edges where band n can start, with every earlier band within its limits. One more
-// item has those where the last band can end.
-pub fn reachable_edges(can_cut: [Bool], actions: [Action]) -> List<Reach> fails Problem {
+// item has those where the last band can end. If a band's limits can't be met, the list stops
+// short, at that band's item.
+pub fn reachable_edges(can_cut: [Bool], actions: [Action]) -> List<Reach> {
   proved require has_ends(can_cut), actions.size > 0
-  claim if fails problem { runs_out(can_cut, actions, problem) }
-  claim if succeeds {
-    result.size == actions.size + 1
-      and are_reaches(can_cut, actions, result)
-      and is_in(can_cut, result[actions.size], can_cut.size - 1)
+  claim are_reaches(can_cut, actions, result)
+  claim if result.size > actions.size {
+    is_in(can_cut, result[actions.size], can_cut.size - 1)
+  } else {
+    is_dead_end(can_cut, actions, result)
   }
 
   only_zero = Reach { first: 0, marks: List.filled_by(can_cut.size, at => at == 0) }
@@ -35,24 +33,17 @@ pub fn reachable_edges(can_cut: [Bool], actions: [Action]) -> List<Reach> fails 
   for band, action in actions {
     invariant reaches.size == band + 1 and are_reaches(can_cut, actions, reaches)
 
-    // The last action has to take all that's left.
-    lowest_end = if band == actions.size - 1 { can_cut.size - 1 } else { 0 }
     ends = band_ends(can_cut, reaches[band], action)
-    if lowest_from(can_cut, ends, lowest_end) is none {
-      prove every size: Int {
-        edges_give_size(can_cut, actions, band, size)
-          == has_size(can_cut, reaches[band], lowest_end, size)
-      } by {
-        sizes_are_complete(can_cut, actions, reaches, band, lowest_end, size)
-      }
-
-      fail refusal(can_cut, reaches[band], lowest_end, actions, band)
-    }
-
+    if lowest_from(can_cut, ends, lowest_end_of(can_cut, actions, band)) is none { return reaches }
     reaches.push(ends)
   }
 
   reaches
+}
+
+// The last action has to take all that's left.
+pub fn lowest_end_of(can_cut: [Bool], actions: [Action], band: Int) -> Int {
+  if band == actions.size - 1 { can_cut.size - 1 } else { 0 }
 }
 
 fn lowest_from(can_cut: [Bool], reach: Reach, from: Int) -> Int? {
@@ -90,107 +81,6 @@ fn band_ends(can_cut: [Bool], starts: Reach, action: Action) -> Reach {
   Reach { first, marks }
 }
 
-fn refusal(
-  can_cut: [Bool],
-  starts: Reach,
-  lowest_end: Int,
-  actions: [Action],
-  position: Int,
-) -> Problem {
-  proved require has_ends(can_cut), 0 <= lowest_end < can_cut.size, 0 <= position < actions.size
-  proved require any at in 0..can_cut.size {
-    is_band(can_cut, starts, lowest_end, at, can_cut.size - 1)
-  }
-
-  proved require every end in lowest_end..can_cut.size {
-    not can_end(can_cut, starts, actions[position], end)
-  }
-
-  proved require every size: Int {
-    edges_give_size(can_cut, actions, position, size) == has_size(can_cut, starts, lowest_end, size)
-  }
-
-  claim runs_out(can_cut, actions, result)
-
-  action = actions[position]
-  min_size = action.min_size
-  below = largest_below(can_cut, starts, lowest_end, min_size)
-  above = smallest_from(can_cut, starts, lowest_end, min_size) else {
-    available = below else never
-    return :band_too_small(Shortfall { position, action: action.name, min_size, available })
-  }
-
-  // That size meets the minimum, so only a maximum can have ruled it out.
-  max_size = action.max_size else never
-  :no_size_fits(Misfit { position, action: action.name, min_size, max_size, below, above })
-}
-
-// The largest size under the limit that a band can have.
-fn largest_below(can_cut: [Bool], starts: Reach, lowest_end: Int, limit: Size) -> Int? {
-  claim if result is some(size) { size < limit and has_size(can_cut, starts, lowest_end, size) }
-  claim every size in 0..limit {
-    if has_size(can_cut, starts, lowest_end, size) { result is some(found) and size <= found }
-  }
-
-  var largest: Int? = none, start: Int = starts.first
-  for end in max(lowest_end, starts.first)..can_cut.size {
-    invariant every passed in 0..start {
-      if is_in(can_cut, starts, passed) { end - passed >= limit }
-    }
-
-    invariant every done in 0..end {
-      every from in 0..done + 1 {
-        if is_band(can_cut, starts, lowest_end, from, done) and done - from < limit {
-          largest is some(size) and done - from <= size
-        }
-      }
-    }
-
-    while start <= end and (end - start >= limit or not starts.has(can_cut, start)) { start += 1 }
-    if start <= end and can_cut[end] { largest = max(end - start, largest else 0) }
-  }
-
-  largest
-}
-
-// The smallest size that a band can have without being under the limit.
-fn smallest_from(can_cut: [Bool], starts: Reach, lowest_end: Int, limit: Size) -> Int? {
-  proved require has_ends(can_cut), 0 <= lowest_end < can_cut.size
-  claim if result is some(size) {
-    size >= limit and has_size(can_cut, starts, lowest_end, size)
-  }
-
-  claim every size in limit..can_cut.size {
-    if has_size(can_cut, starts, lowest_end, size) { result is some(found) and found <= size }
-  }
-
-  var smallest: Int? = none, end = lowest_end
-  for start in starts.first..can_cut.size - limit {
-    invariant lowest_end <= end < can_cut.size
-    invariant every passed in lowest_end..end {
-      if can_cut[passed] { passed - start < limit }
-    }
-
-    invariant every done in 0..start {
-      every to in done + limit..can_cut.size {
-        if is_band(can_cut, starts, lowest_end, done, to) {
-          smallest is some(size) and size <= to - done
-        }
-      }
-    }
-
-    while end - start < limit or not can_cut[end] {
-      decreases can_cut.size - end
-
-      end += 1
-    }
-
-    if starts.has(can_cut, start) { smallest = min(end - start, smallest else can_cut.size) }
-  }
-
-  smallest
-}
-
 pub spec fn is_in(can_cut: [Bool], reach: Reach, at: Int) -> Bool {
   reach.first <= at < can_cut.size and can_cut[at] and (reach.marks.get(at - reach.first) else true)
 }
@@ -216,37 +106,33 @@ pub spec fn are_reaches(can_cut: [Bool], actions: [Action], reaches: [Reach]) ->
     }
 }
 
-// The problem gives an action's limits, and the nearest sizes outside them that its band can have.
-pub spec fn runs_out(can_cut: [Bool], actions: [Action], problem: Problem) -> Bool {
-  match problem {
-    :band_too_small(shortfall) => is_under_minimum(actions, shortfall)
-      and are_nearest_by_edges(can_cut, actions, shortfall.position, shortfall.available, none)
-    :no_size_fits(misfit) => is_outside_limits(actions, misfit)
-      and are_nearest_by_edges(can_cut, actions, misfit.position, misfit.below, misfit.above)
-    else => false
-  }
-}
-
-pub spec fn are_nearest_by_edges(
-  can_cut: [Bool],
-  actions: [Action],
-  band: Int,
-  below: Int?,
-  above: Int?,
-) -> Bool {
-  (if below is some(size) { edges_give_size(can_cut, actions, band, size) })
-    and (if above is some(size) { edges_give_size(can_cut, actions, band, size) })
-    and every size in 0..can_cut.size {
-      if edges_give_size(can_cut, actions, band, size) {
-        (below is some(low) and size <= low) or (above is some(high) and high <= size)
+// The last item's band can start, but either it can't end, or it's the last band and would leave
+// examples over.
+pub spec fn is_dead_end(can_cut: [Bool], actions: [Action], reaches: [Reach]) -> Bool {
+  band = reaches.size - 1
+  0 <= band < actions.size
+    and (any start in 0..can_cut.size { is_in(can_cut, reaches[band], start) })
+    and every end in 0..can_cut.size {
+      if can_end(can_cut, reaches[band], actions[band], end) {
+        band == actions.size - 1 and end < can_cut.size - 1
       }
     }
 }
 
-// Some edges give a band this size, while the bands before it are within their limits.
-pub spec fn edges_give_size(can_cut: [Bool], actions: [Action], band: Int, size: Int) -> Bool {
-  0 <= band < actions.size and any choice: EdgeChoice {
-    meets_limits(can_cut, actions, choice.edges, band)
-      and choice.edges[band + 1] - choice.edges[band] == size
+// No edges that meet the limits are left out.
+pub proof fn edge_is_reached(
+  can_cut: [Bool],
+  actions: [Action],
+  reaches: [Reach],
+  edges: [Int],
+  count: Int,
+  band: Int,
+) {
+  require are_reaches(can_cut, actions, reaches), meets_limits(can_cut, actions, edges, count)
+  require 0 <= band <= count, band < reaches.size
+  claim is_in(can_cut, reaches[band], edges[band])
+
+  if band > 0 {
+    edge_is_reached(can_cut, actions, reaches, edges, count, band - 1)
   }
 }

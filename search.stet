@@ -4,8 +4,9 @@
 import ./costs { cost_before, cost_of_bands, has_costs, is_bounded }
 import ./edges { EdgeChoice, has_ends, is_split }
 import ./inputs { Action, Example, is_within }
+import ./nearest { refusal, runs_out }
 import ./problems { Problem }
-import ./reach { Reach, are_reaches, can_end, edge_is_reached, is_in, reachable_edges, runs_out }
+import ./reach { Reach, are_reaches, can_end, edge_is_reached, is_in, reachable_edges }
 import ./window { cheapest_starts, is_start }
 
 part proofs/search
@@ -27,6 +28,7 @@ pub fn cheapest_edges(ranked: [Example], can_cut: [Bool], actions: [Action]) -> 
   claim if succeeds { is_unbeaten(ranked, can_cut, actions, result) }
 
   reaches = reachable_edges(can_cut, actions)
+  if reaches.size <= actions.size { fail refusal(can_cut, actions, reaches) }
 
   // The trail has each stage's best_starts. It begins with the second band's, since the first band
   // always starts at 0.

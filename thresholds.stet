@@ -11,13 +11,13 @@ import ./edges { cut_at, find_edges, is_edge }
 import ./inputs { is_ranked, rank }
 import ./line_breaks { is_one_line, lines_read_back }
 import ./lookup { are_in_order, is_in_band }
+import ./nearest { runs_out }
 import ./problems
 import ./proofs/cuts {
   agree, band_agrees, is_searched, outcomes_agree, permitted_cuts_are_searched, totals_agree,
 }
 import ./proofs/refusal { is_explained, running_out_is_explained }
 import ./proofs/shifts as shift_proofs { moves_are_shifts }
-import ./reach { runs_out }
 import ./rules {
   are_outcome_counts, are_permitted, are_shifts, band_cost, band_size, is_misfit, is_missed_saving,
   is_shortfall, misses_no_multiple, total_cost,

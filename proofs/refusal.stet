@@ -3,8 +3,8 @@
 import ../edges { EdgeChoice, are_edges, is_edge, meets_limits, parts_at }
 import ../inputs { Action, Example, is_ranked }
 import ../lookup { are_in_order }
+import ../nearest { are_nearest_by_edges, edges_give_size, runs_out }
 import ../problems { Problem }
-import ../reach { are_nearest_by_edges, edges_give_size, runs_out }
 import ../rules {
   CutChoice, are_nearest_by_cuts, are_permitted, band_size, cuts_give_size, is_misfit, is_shortfall,
   misses_no_multiple, satisfy,

@@ -1,6 +1,7 @@
-// Why the edges that are reached, band by band, are just those that some whole choice of edges has.
+// Why the sizes that a band can have from its starts are just those that some whole choice of edges
+// gives it.
 
-part of reach
+part of nearest
 
 // A band can run from this start to this end, if its own limits are ignored.
 spec fn is_band(can_cut: [Bool], starts: Reach, lowest_end: Int, start: Int, end: Int) -> Bool {
@@ -15,23 +16,6 @@ spec fn has_size(can_cut: [Bool], starts: Reach, lowest_end: Int, size: Int) -> 
     any end in 0..can_cut.size {
       is_band(can_cut, starts, lowest_end, start, end) and end - start == size
     }
-  }
-}
-
-pub proof fn edge_is_reached(
-  can_cut: [Bool],
-  actions: [Action],
-  reaches: [Reach],
-  edges: [Int],
-  count: Int,
-  band: Int,
-) {
-  require are_reaches(can_cut, actions, reaches), meets_limits(can_cut, actions, edges, count)
-  require 0 <= band <= count, band < reaches.size
-  claim is_in(can_cut, reaches[band], edges[band])
-
-  if band > 0 {
-    edge_is_reached(can_cut, actions, reaches, edges, count, band - 1)
   }
 }
 
