@@ -1,8 +1,9 @@
 // Words a fit as a sheet for the desk, with a line for each action and then the total.
 
+import ./bands { Band }
 import ./decimals { Places, fits_in, places_for, written }
 import ./line_breaks { has_line_break, is_one_line, is_printable_ascii }
-import ./thresholds { Band, Fit }
+import ./lookup { Table }
 
 const max_places = 15
 
@@ -20,54 +21,25 @@ SheetProblem is Shown {
   }
 }
 
-pub fn lines_of(fitted: Fit, places: Int) -> List<Text> fails SheetProblem {
-  claim (fails :places_out_of_range) == not (0 <= places <= 15)
-  claim succeeds == (0 <= places <= 15 and every name in fitted.table.actions { is_one_line(name) })
-  claim if fails :line_break_in_name(at) {
-    fitted.table.actions.find_where(name => not is_one_line(name)) == at
-  }
-
-  // Each of the table's actions has one line, in order, and the total follows them.
-  claim if succeeds { result.size == fitted.table.actions.size + 1 }
-  claim if succeeds {
-    every line in result { is_one_line(line) }
-  }
-
-  claim if succeeds {
-    every at, name in fitted.table.actions { result[at].starts_with("{name}: ") }
-  }
-
-  // Each line shows its band's size and cost, or else both are 0. The total shows their sums.
-  claim if succeeds {
-    every at, band in fitted.bands {
-      if band.size == 0 {
-        result[at] == "{band.action}: unused" and band.cost == 0
-      } else {
-        result[at].ends_with(", size {i128(band.size)}, cost {band.cost}")
-      }
-    }
-  }
-
-  claim if succeeds {
-    spec size = i128(fitted.bands.sum(band => band.size))
-    spec cost = i128(fitted.bands.sum(band => band.cost))
-    result[result.size - 1] == "total: size {size}, cost {cost}"
-  }
+// Takes the parts of a Fit. The claims about these lines are on Fit.sheet, which joins them.
+pub fn lines_of(lookup: Table, bands: [Band], cost: i128, places: Int) -> List<Text>
+    fails SheetProblem {
+  proved require bands.size == lookup.actions.size
+  proved require every at, band in bands { band.action == lookup.actions[at] }
 
   if not (0 <= places <= max_places) { fail :places_out_of_range }
-  if fitted.table.actions.find_where(name => has_line_break(name)) is some(at) {
+  if lookup.actions.find_where(name => has_line_break(name)) is some(at) {
     fail :line_break_in_name(at)
   }
 
   // The desk copies these cuts. One that was rounded could move examples, or leave the step.
-  cuts = fitted.table.cuts
+  cuts = lookup.cuts
   shown_places = places_for(cuts, places)
 
-  var lines = List.filled_by(fitted.bands.size, at => {
-    band_line(fitted.bands[at], scores_of(cuts, at, shown_places))
-  })
+  var lines =
+    List.filled_by(bands.size, at => band_line(bands[at], scores_of(cuts, at, shown_places)))
 
-  lines.push("total: {figures(fitted.bands.sum(band => i128(band.size)), fitted.cost)}")
+  lines.push("total: {figures(bands.sum(band => i128(band.size)), cost)}")
   lines
 }
 

@@ -5,8 +5,8 @@ pub module
 must not panic
 must terminate
 
+import ./bands { tally, total_fits }
 import ./checks { check_input, is_flaw, is_valid }
-import ./costs { cost_on, has_costs, is_bounded, price }
 import ./edges { cut_at, find_edges, is_edge }
 import ./inputs { is_ranked, rank }
 import ./line_breaks { is_one_line, lines_read_back }
@@ -28,6 +28,7 @@ import ./shifts { shifts_of }
 import ./steps { is_on_step }
 
 pub type Action = inputs.Action
+pub type Band = bands.Band
 pub type Example = inputs.Example
 pub type Misfit = problems.Misfit
 pub type Problem = problems.Problem
@@ -52,9 +53,6 @@ pub type Fit {
   claim @cost == @bands.sum(band => band.cost)
 
 Fit is Equal
-
-// The examples that one action gets. Of those, outcome_counts[n] have outcome n.
-pub data Band { action: Text, size: Int, outcome_counts: List<Int>, cost: i128 }
 
 // Finds the cheapest table that keeps each action's band within its size limits. List the actions
 // from the lowest scores to the highest. The examples may be in any order. With a step, every
@@ -182,15 +180,42 @@ pub fn fit(examples: [Example], actions: [Action], step: F64? = none) -> Fit fai
 // needs more places than that, they all get as many. There's no sheet if a name has a line break.
 pub fn Fit.sheet(self, places: Int = 2) -> Text fails SheetProblem {
   claim succeeds == (0 <= places <= 15 and every name in @table.actions { is_one_line(name) })
-  claim if succeeds { result == lines_of(self, places).join("\n") }
+  claim (fails :places_out_of_range) == not (0 <= places <= 15)
+  claim if fails :line_break_in_name(at) {
+    @table.actions.find_where(name => not is_one_line(name)) == at
+  }
 
-  // The desk sees one line for each action and one for the total, whatever the names are.
+  // The desk sees one line for each action, in order, and one for the total, whatever the names
+  // are.
   claim if succeeds {
     spec seen = result.bytes.parts('\n')
     seen.size == @table.actions.size + 1 and every line in seen { is_one_line(line) }
   }
 
-  lines = lines_of(self, places)
+  claim if succeeds {
+    spec seen = result.bytes.parts('\n')
+    every at, name in @table.actions { seen[at].starts_with("{name}: ") }
+  }
+
+  // Each line shows its band's size and cost, or that it's empty. The total shows their sums.
+  claim if succeeds {
+    spec seen = result.bytes.parts('\n')
+    every at, band in @bands {
+      if band.size == 0 {
+        seen[at] == "{band.action}: unused"
+      } else {
+        seen[at].ends_with(", size {i128(band.size)}, cost {band.cost}")
+      }
+    }
+  }
+
+  claim if succeeds {
+    spec size = i128(@bands.sum(band => band.size))
+    spec cost = i128(@bands.sum(band => band.cost))
+    result.bytes.parts('\n')[@bands.size] == "total: size {size}, cost {cost}"
+  }
+
+  lines = lines_of(@table, @bands, @cost, places)
   proof lines_read_back(lines)
   lines.join("\n")
 }
@@ -211,28 +236,4 @@ fn cuts_at(ranked: [Example], step: F64?, edges: [Int]) -> List<F64> {
   }
 
   List.filled_by(edges.size - 2, at => cut_at(ranked, step, edges[at + 1]))
-}
-
-fn tally(members: [Example], action: Action) -> Band {
-  proved require has_costs(action, members)
-  claim result.action == action.name and result.size == members.size
-  claim result.cost == members.sum(example => price(action, example))
-  claim is_bounded(result.cost, members.size)
-  claim result.outcome_counts.size == action.costs.size
-  claim every outcome, count in result.outcome_counts {
-    count == members.count(example => example.outcome == outcome)
-  }
-
-  var outcome_counts = List.filled(action.costs.size, 0)
-  for example in members { outcome_counts[example.outcome] += 1 }
-  Band { action: action.name, size: members.size, outcome_counts, cost: cost_on(action, members) }
-}
-
-// Adding up the bands' costs can't overflow at any point along the way.
-proof fn total_fits(bands: [Band], edges: [Int]) {
-  require edges.size == bands.size + 1, edges[0] == 0
-  require every at, band in bands { is_bounded(band.cost, edges[at + 1] - edges[at]) }
-  claim every count in 0..bands.size + 1 {
-    is_bounded(bands[..count].sum(band => band.cost), edges[count])
-  }
 }
