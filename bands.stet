@@ -8,17 +8,21 @@ pub data Band { action: Text, size: Int, outcome_counts: List<Int>, cost: i128 }
 
 pub fn tally(members: [Example], action: Action) -> Band {
   proved require has_costs(action, members)
-  claim result.action == action.name and result.size == members.size
-  claim result.cost == members.sum(example => price(action, example))
-  claim is_bounded(result.cost, members.size)
-  claim result.outcome_counts.size == action.costs.size
-  claim every outcome, count in result.outcome_counts {
-    count == members.count(example => example.outcome == outcome)
-  }
+  claim is_tally(members, action, result) and is_bounded(result.cost, members.size)
 
   var outcome_counts = List.filled(action.costs.size, 0)
   for example in members { outcome_counts[example.outcome] += 1 }
   Band { action: action.name, size: members.size, outcome_counts, cost: cost_on(action, members) }
+}
+
+pub spec fn is_tally(members: [Example], action: Action, band: Band) -> Bool {
+  band.action == action.name
+    and band.size == members.size
+    and band.cost == members.sum(example => price(action, example))
+    and band.outcome_counts.size == action.costs.size
+    and every outcome, count in band.outcome_counts {
+      count == members.count(example => example.outcome == outcome)
+    }
 }
 
 // Adding up the bands' costs can't overflow at any point along the way.

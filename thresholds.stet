@@ -11,13 +11,9 @@ import ./edges { cut_at, find_edges, is_edge }
 import ./inputs { is_ranked, rank }
 import ./line_breaks { is_one_line, lines_read_back }
 import ./lookup { are_in_order, is_in_band }
-import ./nearest { runs_out }
 import ./problems
-import ./proofs/cuts {
-  agree, band_agrees, is_searched, outcomes_agree, permitted_cuts_are_searched, totals_agree,
-}
-import ./proofs/refusal { is_explained, running_out_is_explained }
-import ./proofs/shifts as shift_proofs { moves_are_shifts }
+import ./proofs/cuts { agree, totals_agree }
+import ./proofs/fit { edges_stand_for_cuts, shifts_agree, tallies_agree }
 import ./rules {
   are_outcome_counts, are_permitted, are_shifts, band_cost, band_size, is_misfit, is_missed_saving,
   is_shortfall, misses_no_multiple, total_cost,
@@ -127,45 +123,17 @@ pub fn fit(examples: [Example], actions: [Action], step: F64? = none) -> Fit fai
   check_input(examples, actions, step)
   ranked = rank(examples)
   can_cut = find_edges(ranked, step)
-  prove every problem: Problem {
-    if runs_out(can_cut, actions, problem) { is_explained(examples, actions, step, problem) }
-  } by {
-    running_out_is_explained(examples, ranked, step, can_cut, actions, problem)
-  }
-
-  // Searching the edges leaves out no permitted cuts.
-  prove every other: List<F64> {
-    if misses_no_multiple(examples, step) and are_permitted(examples, actions, step, other) {
-      is_searched(ranked, can_cut, actions, total_cost(examples, actions, other))
-    }
-  } by {
-    permitted_cuts_are_searched(examples, ranked, step, can_cut, actions, other)
-  }
+  proof edges_stand_for_cuts(examples, ranked, step, can_cut, actions)
 
   edges = cheapest_edges(ranked, can_cut, actions)
   cuts = cuts_at(ranked, step, edges)
   bands = List.filled_by(actions.size, at => tally(ranked[edges[at]..edges[at + 1]], actions[at]))
-
-  proof totals_agree(examples, ranked, actions, cuts, edges)
-  prove every at, band in bands {
-    band.size == band_size(examples, cuts, at)
-      and band.cost == band_cost(examples, actions[at], cuts, at)
-      and are_outcome_counts(examples, cuts, at, band.outcome_counts)
-  } by {
-    outcomes_agree(examples, ranked, cuts, edges, at, band.outcome_counts)
-    band_agrees(examples, ranked, actions[at], cuts, edges, at)
-  }
-
   cut_shifts =
     List.filled_by(actions.size - 1, at => shifts_of(ranked, step, can_cut, actions, edges, at))
-  prove every at, reported in cut_shifts {
-    are_shifts(examples, actions, step, cuts, at, reported)
-      and not is_missed_saving(reported.down)
-      and not is_missed_saving(reported.up)
-  } by {
-    moves_are_shifts(examples, ranked, step, can_cut, actions, cuts, edges, at, reported)
-  }
 
+  proof totals_agree(examples, ranked, actions, cuts, edges)
+  proof tallies_agree(examples, ranked, actions, cuts, edges, bands)
+  proof shifts_agree(examples, ranked, step, can_cut, actions, cuts, edges, cut_shifts)
   proof total_fits(bands, edges)
   Fit {
     table: Table.of(actions.map(action => action.name), cuts) else never,
