@@ -1,6 +1,6 @@
 import random
 
-test "the largest step that fits is chosen" {
+test "the largest round unit that fits is chosen" {
   expect roundest_between(0.27, 0.34) == 0.3
   expect roundest_between(0.31, 0.39) == 0.35
   expect roundest_between(0.301, 0.339) == 0.32
@@ -55,8 +55,8 @@ test "floats that are close together have a cut between them, at every magnitude
 test "it agrees with a search of every thousandth in the gap" (start: i16, width: u8) {
   (low, high) = (Int(start), Int(start) + 1 + Int(width))
   gap = List.filled_by(high - low, at => low + 1 + at)
-  for step in [10_000, 5000, 1000, 500, 100, 50, 10, 5, 1] {
-    multiples = gap.filter(thousandths => thousandths % step == 0)
+  for round_unit in [10_000, 5000, 1000, 500, 100, 50, 10, 5, 1] {
+    multiples = gap.filter(thousandths => thousandths % round_unit == 0)
     if multiples.is_empty() { continue }
     middle = multiples[(multiples.size - 1) / 2]
     expect roundest_between(F64(low) / 1000.0, F64(high) / 1000.0) == F64(middle) / 1000.0

@@ -1,6 +1,7 @@
 // Finds the multiples of a step. Steps and scores count as the decimals that they print as.
 
-import ./rounding { roundest_between, whole_units }
+import ./decimals { digits_limit, max_digits, place_limit, printed_in_full }
+import ./rounding { roundest_between }
 
 // An F64 prints any decimal with this many digits as it was written.
 const exact_digits = 15
@@ -13,8 +14,8 @@ pub fn is_exact(number: F64, step: F64) -> Bool {
   (digits, exponent) = number.decimal_digits() else return false
   (_, place) = step.decimal_digits() else return false
 
-  // No number prints with more than 17 digits, and a higher power might not fit.
-  room = min(exact_digits + place - exponent, 17)
+  // No number prints with more than max_digits digits, and a higher power might not fit.
+  room = min(exact_digits + place - exponent, max_digits)
   digits == 0 or (room > 0 and digits.abs() < 10.pow(room))
 }
 
@@ -25,13 +26,23 @@ pub fn middle_multiple(low: F64, high: F64, step: F64) -> F64? {
 
   (stride, place) = try step.decimal_digits()
   if stride <= 0 { return none }
-  first = (try whole_units(low, place)).floor_div(stride) + 1
-  last = (try whole_units(high, place)).floor_div(stride)
+  first = (try whole_steps(low, stride, place)) + 1
+  last = try whole_steps(high, stride, place)
   if first > last { return none }
 
   // Exact numbers always pass this check. It's here because nothing is proved about from_decimal.
   middle = F64.from_decimal((first + last).floor_div(2) * stride, place)
   if low < middle <= high and divides(step, middle) { middle } else { none }
+}
+
+// Divides a number by a step of stride * 10^place, rounding down. Returns none if the number isn't
+// finite, or has more than max_digits digits down to that place.
+fn whole_steps(number: F64, stride: Int, place: Int) -> Int? {
+  require stride > 0, place <= place_limit
+  claim if result is some(count) { -digits_limit < count < digits_limit }
+
+  printed = try printed_in_full(number)
+  if printed.exponent <= place { printed.whole_units(place).floor_div(stride) } else { none }
 }
 
 // Returns a gap's round cut if that's a multiple, or else its middle multiple if it has any.

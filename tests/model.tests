@@ -291,8 +291,9 @@ fn round_cut(low: F64, high: F64) -> F64 {
     var end = first
     while not is_above(end, exponent, high) { end += 1 }
 
-    for step in [5, 1] {
-      multiples = List.filled_by(end - first, at => first + at).filter(units => units % step == 0)
+    for unit_digit in [5, 1] {
+      multiples =
+        List.filled_by(end - first, at => first + at).filter(units => units % unit_digit == 0)
       if multiples.is_empty() { continue }
       middle = F64.from_decimal(multiples[(multiples.size - 1) / 2], exponent)
       if middle != low { return middle }
