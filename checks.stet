@@ -28,9 +28,10 @@ pub fn check_input(examples: [Example], actions: [Action], step: F64?) fails Pro
     fail :max_below_min(at)
   }
 
-  if step is some(size) {
-    if not (1e-15 <= size <= 1e15) { fail :step_out_of_range }
-    if not (is_exact(size, size) and examples.all(example => is_exact(example.score, size))) {
+  if step is some(given_step) {
+    if not (1e-15 <= given_step <= 1e15) { fail :step_out_of_range }
+    if not (is_exact(given_step, given_step)
+        and examples.all(example => is_exact(example.score, given_step))) {
       fail :step_too_fine
     }
   }
@@ -41,7 +42,9 @@ pub spec fn is_valid(examples: [Example], actions: [Action], step: F64?) -> Bool
     and examples.size > 0
     and (every action in actions { action.costs.size == actions[0].costs.size })
     and (every action in actions { is_within(action, action.min_size) })
-    and (if step is some(size) { is_in_range(size) and not is_too_fine(examples, size) })
+    and (if step is some(given_step) {
+      is_in_range(given_step) and not is_too_fine(examples, given_step)
+    })
     and every example in examples {
       example.score.is_finite() and 0 <= example.outcome < actions[0].costs.size
     }
@@ -58,8 +61,9 @@ pub spec fn is_flaw(examples: [Example], actions: [Action], step: F64?, problem:
       and every action in actions { action.costs.get(examples[at].outcome) is none }
     :max_below_min(at) =>
       actions.find_where(action => action.max_size is some(most) and most < action.min_size) == at
-    :step_out_of_range => step is some(size) and not is_in_range(size)
-    :step_too_fine => step is some(size) and is_in_range(size) and is_too_fine(examples, size)
+    :step_out_of_range => step is some(given_step) and not is_in_range(given_step)
+    :step_too_fine =>
+      step is some(given_step) and is_in_range(given_step) and is_too_fine(examples, given_step)
     :band_too_small(_) | :no_size_fits(_) => false
   }
 }

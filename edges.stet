@@ -21,7 +21,7 @@ pub fn find_edges(ranked: [Example], step: F64?) -> List<Bool> {
 fn can_part(low: F64, high: F64, step: F64?) -> Bool {
   claim result == holds_cut(low, high, step)
 
-  low < high and not (step is some(size) and middle_multiple(low, high, size) is none)
+  low < high and not (step is some(given_step) and middle_multiple(low, high, given_step) is none)
 }
 
 pub fn edge_at_or_above(can_cut: [Bool], from: Int) -> Int {
@@ -59,8 +59,8 @@ pub fn cut_at(ranked: [Example], step: F64?, edge: Int) -> F64 {
   if edge == 0 { return -F64.infinity() }
   if edge == ranked.size { return F64.infinity() }
   (low, high) = (ranked[edge - 1].score, ranked[edge].score)
-  size = step else return roundest_between(low, high)
-  multiple_between(low, high, size) else never
+  given_step = step else return roundest_between(low, high)
+  multiple_between(low, high, given_step) else never
 }
 
 pub spec fn are_edges(ranked: [Example], step: F64?, can_cut: [Bool]) -> Bool {
@@ -76,7 +76,7 @@ pub spec fn is_edge(ranked: [Example], step: F64?, at: Int) -> Bool {
 
 // An edge never falls between two equal scores, or two with no multiple of the step to part them.
 pub spec fn holds_cut(low: F64, high: F64, step: F64?) -> Bool {
-  low < high and if step is some(size) { holds_multiple(low, high, size) }
+  low < high and if step is some(given_step) { holds_multiple(low, high, given_step) }
 }
 
 // The examples before the edge are below the cut, and the rest aren't.

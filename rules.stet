@@ -184,12 +184,12 @@ pub spec fn cuts_give_size(
 // on how floats are printed and read, which std doesn't prove. So it's tested in steps.tests, and
 // the claims that need it say so. With no step, it's simply true.
 pub spec fn misses_no_multiple(examples: [Example], step: F64?) -> Bool {
-  size = step else return true
+  given_step = step else return true
   every cut: F64 {
     every low in examples {
       every high in examples {
-        if low.score < cut <= high.score and is_multiple(cut, size) {
-          holds_multiple(low.score, high.score, size)
+        if low.score < cut <= high.score and is_multiple(cut, given_step) {
+          holds_multiple(low.score, high.score, given_step)
         }
       }
     }

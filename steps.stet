@@ -75,7 +75,7 @@ pub spec fn is_countable(number: F64, step: F64) -> Bool {
 }
 
 pub spec fn is_on_step(cut: F64, step: F64?) -> Bool {
-  if step is some(size) and cut.is_finite() { is_multiple(cut, size) } else { true }
+  if step is some(given_step) and cut.is_finite() { is_multiple(cut, given_step) } else { true }
 }
 
 // The number prints as a whole multiple of the step. Printed digits never end in 0, so one whose

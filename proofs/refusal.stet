@@ -148,6 +148,6 @@ spec fn some_cut(ranked: [Example], step: F64?, edge: Int) -> F64 {
 
   if edge <= 0 { return -F64.infinity() }
   if edge >= ranked.size { return F64.infinity() }
-  size = step else return ranked[edge].score
-  middle_multiple(ranked[edge - 1].score, ranked[edge].score, size) else F64.nan()
+  given_step = step else return ranked[edge].score
+  middle_multiple(ranked[edge - 1].score, ranked[edge].score, given_step) else F64.nan()
 }
