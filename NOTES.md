@@ -18,7 +18,6 @@
   a multiple of the largest round unit among … 10, 5, 1, 0.5, 0.1 … that has one there. If that cut
   isn't on the step, one of the step's multiples is taken instead. Of several multiples of either
   kind, it's the middle one, or the lower of the middle two.
-- Of equally cheap tables the lowest cuts win, so doubtful examples get the later action.
 - A shift doesn't fit the other cuts again.
 - In choosing the action that a refusal names, later actions' limits are ignored, and the last action
   must take all that's left.

@@ -1,14 +1,15 @@
 # thresholds
 
-A Stet package that chooses the cuts that turn a score into ordered actions, such as accept, review
-and reject. Give it past scores with their true outcomes, what each action costs for each outcome,
-and how small or large each band may be. It returns the cheapest lookup table, with its cuts on
-round numbers or on a step of yours, each band's counts, and the cost of shifting each cut. It can
-print the table as a sheet for the desk.
+This Stet package chooses the points at which a score should lead to a different action. Suppose
+that each payment has a risk score, and you have to decide which scores to accept, which to review
+and which to reject. You give the package past scores with their true outcomes, and what each action
+costs for each outcome. It finds the rules that would have cost the least, puts them on round
+numbers, and lets you print them and apply them to new scores.
 
-## Using it
+## A first example
 
-Add it with `stet add DIR local/thresholds`, where DIR is this folder.
+In the folder of your own Stet project, run `stet add DIR local/thresholds`, where DIR is this
+folder. Then save this as main.stet, and run `stet run main.stet`.
 
 ```stet
 import local/thresholds { Action, Example }
@@ -34,43 +35,56 @@ fn main() {
   ]
 
   fitted = thresholds.fit(examples, actions)
-  Console.print("cuts {fitted.table.cuts} cost {fitted.cost}")  // cuts [0.3, 0.6] cost 4
-  if fitted.table.action_for(0.45) is some(action) { Console.print(action) }  // review
+  Console.print(fitted.sheet())
+  if fitted.table.action_for(0.45) is some(action) { Console.print("0.45 gets {action}") }
 }
 ```
 
-[demo/main.stet](demo/main.stet) is a longer example, which prints the bands and the shifts.
+It prints this:
 
-- **Actions** go from the lowest scores to the highest, so for a quality score, put reject first.
-- **Costs** are whole numbers in any unit, such as cents, and a gain is a negative cost. Totals are
-  exact, and are `i128`s so that they can't overflow.
-- **`min_size`** is a count of examples. It's 0 by default, which lets an action go unused.
-- **`max_size`** is a count too. By default there's none, and 0 leaves the action unused.
-- **`step`** is optional, such as 0.01, 0.25 or 20. Every finite cut and shift is then a whole
-  multiple of it, and prints as one.
-- **Scores** are `F64`s. Pass an `F32` as `score.shortest_f64()`, as [shown below](#32-bit-scores).
+```text
+accept: below 0.30, size 2, cost 0
+review: 0.30 to below 0.60, size 2, cost 4
+reject: 0.60 and above, size 2, cost 0
+total: size 6, cost 4
+0.45 gets review
+```
 
-| The result | What it holds |
-|-|-|
-| `table` | `actions` and `cuts`. A score that's on a cut gets the action above it. `action_for(score)` gives the action's name and `band_of(score)` its position, or none for NaN or an infinity. `Table.of(actions, cuts)` rebuilds a table that you saved. |
-| `cost` | The table's total cost on the examples. |
-| `bands` | For each action, its `size`, `outcome_counts` and `cost`. |
-| `shifts` | For each cut, a move `down` and a move `up` to the next gap between scores that can hold a cut (or else to infinity), or none if there's no example on that side. Each gives where the cut goes `to`, how many examples are `moved`, the `extra_cost`, and whether it `is_permitted` by the size limits. |
+The rest of this page uses these words:
 
-A fit is read-only, and only `fit` can make one, so its figures are always those of its cuts. You
-can read or copy its fields, but can't edit or `take` them.
+- An **example** is a past score with its true outcome. Outcomes are numbered from 0, and there may
+  be more than two.
+- A **cut** is a score at which one action ends and the next begins. Here the cuts are 0.3 and 0.6.
+  The actions and their cuts make up the **table**, in which you look up a new score.
+- A **band** is the range of scores that one action gets. Its **size** is the number of examples in
+  it.
+- A **shift** is the smallest move of one cut, down or up, that gives some example another action.
+  It shows you what it would cost to put that cut elsewhere.
+- A **fit** is what `fit` returns. It holds the table, its cost, the bands and the shifts.
+- A **sheet** is a fit as text, like the first four lines above. It's written for **the desk**, which
+  means the people who will copy the cuts and apply them.
 
-To make a shift, build a table of your own, as in `Table.of(fitted.table.actions, [0.3, 0.8])`. That
-looks up scores, but has no sheet. A shift takes along any other cut that's in its way, so move
-those cuts too.
+[demo/main.stet](demo/main.stet) is a longer example, which also prints the shifts. To run it, use
+`stet run demo/main.stet` in this folder.
 
-No score gets an unused action. Its two cuts are equal, or at either end of the table its cut is
-infinite, so save cuts in a form that can hold an infinity. Stet's JSON can, by writing it as a
-string. To read one from plain text, use `text.to_float() else text.to_inf_or_nan()`.
+## Using it
 
-### A desk's limits
+### Actions, size limits and steps
 
-Give maximums, a step, or both. This desk can review three payments, and keeps its cuts in quarters:
+List the actions from the lowest scores to the highest, so for a quality score, put reject first.
+The examples may be in any order. Scores are `F64`s, so if yours are `F32`s, read
+[the warning below](#32-bit-scores).
+
+Costs are whole numbers in any unit, such as cents, and a gain is a negative cost. Totals are exact,
+and are `i128`s so that they can't overflow.
+
+An action's `min_size` and `max_size` limit the size of its band, as counts of examples. By default
+the minimum is 0, which lets the action go unused, and there's no maximum. A maximum of 0 leaves the
+action unused.
+
+You may also give `fit` a `step`, such as 0.01, 0.25 or 20. Every finite cut and shift is then a
+whole multiple of it, and prints as one. This desk can review three payments, and keeps its cuts in
+quarters:
 
 ```stet
 desk = [
@@ -87,19 +101,46 @@ Steps and scores count as the decimals that their 64-bit values print as. A gap 
 holds no multiple can't hold a cut, so those scores share a band, and a shift may pass several at
 once.
 
-### A sheet for the desk
+### What a fit holds
 
-`Console.print(fitted.sheet())` prints the first example's fit as text to read and copy:
+- `table` has the `actions` and the `cuts`. `action_for(score)` gives the name of a score's action,
+  and `band_of(score)` gives its position. Both give none for NaN or an infinity. A score that's
+  exactly on a cut gets the action above it.
+- `cost` is the table's total cost on the examples.
+- `bands` has each action's `size`, its `outcome_counts` and its `cost`.
+- `shifts` has a shift `down` and a shift `up` for each cut.
 
-```text
-accept: below 0.30, size 2, cost 0
-review: 0.30 to below 0.60, size 2, cost 4
-reject: 0.60 and above, size 2, cost 0
-total: size 6, cost 4
-```
+A fit is read-only, and only `fit` can make one, so its figures are always those of its cuts. You
+can read or copy its fields, but can't edit or `take` them.
 
-No newline follows the last line, and shifts aren't shown. An action that got no examples reads
-`review: unused`, and one with no finite cut on either side takes `any score`.
+### Shifting a cut
+
+A shift moves a cut to the next gap between scores that can hold one, or to infinity if there's no
+such gap. It takes along any other cut that's in its way. If a cut has no examples on one side, its
+shift to that side is none.
+
+A shift's `to` is where the cut goes, and `moved` is the number of examples that get another action.
+Its `extra_cost` is what that adds to the total, and `is_permitted` says whether every band would
+still be within its size limits. In the first example, the second cut's shift up goes from 0.6 to
+0.8. That moves the fraud at 0.64 from reject to review, adds 2 to the cost, and is permitted.
+
+To make that shift, build a table of your own with `Table.of(fitted.table.actions, [0.3, 0.8])`. If
+a shift takes other cuts along, move those too. Such a table looks up scores, but has no sheet.
+
+### Saving a table
+
+Save its actions and its cuts, and rebuild it with `Table.of(actions, cuts)`.
+
+**A cut may be infinite.** No score gets an unused action, so its two cuts are equal, or at either
+end of the table its cut is infinite. Save cuts in a form that can hold an infinity. Stet's JSON
+can, by writing it as a string. To read one from plain text, use
+`text.to_float() else text.to_inf_or_nan()`.
+
+### Printing a sheet
+
+`fitted.sheet()` returns a line for each action and then the total. No newline follows the last
+line, and shifts aren't shown. An action that got no examples reads `review: unused`, and one with
+no finite cut on either side takes `any score`.
 
 Cuts have two decimal places, or any number from 0 to 15 that you ask for, as in
 `fitted.sheet(places: 0)`. **A cut is never rounded,** since the desk's copy could then move
@@ -203,24 +244,47 @@ on the package never missing a multiple of the step between two scores, which is
 The proofs rely on the claims of Stet's standard library. They don't limit a call's time or memory,
 so a large enough input can still run out of memory.
 
-The claims are on `fit` and `Fit.sheet`, on `cut_at` in edges.stet, and in lookup.stet and
-sheet.stet. Their terms are defined in rules.stet, inputs.stet, steps.stet and line_breaks.stet.
-
 ## What's only tested
 
-- A cut is proved to lie in the right gap between scores. That it's the roundest number there, or
-  the right one of the step's multiples, is only tested, for both the table and its shifts. So is
-  that a shift past the last example on its side goes to infinity.
-- The lowest of equally cheap cuts are chosen, and the order of the examples makes no difference.
-- No multiple of the step is missed. steps.tests tries the narrowest gaps, at every decimal place.
+tests/model.tests compares whole fits and refusals with a model that tries every set of cuts, with
+and without maximums and steps. Its scores are whole, fractional, negative, tied, neighboring and
+extreme. It checks these rules, which aren't proved:
+
+- Each cut, in the table or in a shift, is the roundest number in its gap, or the right one of the
+  step's multiples. A shift past the last example on its side goes to infinity.
+- The lowest of equally cheap cuts are chosen, so a doubtful example gets the later action.
+- The order of the examples makes no difference.
 - A sheet shows the table's own cuts, in full and to the right number of places, with the right
   words around them. Random sheets are read back, and the examples are run through what they say.
+
+These rules are tested elsewhere:
+
+- No multiple of the step is missed. steps.tests tries the narrowest gaps, at every decimal place.
 - The wording of a `Problem` or a `SheetProblem`, and which of several flaws `fit` reports, are
-  tested by example.
+  tested by example, in problems.tests and in tests/.
 - The compiler refuses a caller's code that changes a fit or builds one. test/changed_fit.sh tries
   that on each field.
-- An `F32` that's passed by `shortest_f64()` counts as it prints.
+- An `F32` that's passed by `shortest_f64()` counts as it prints. That's in tests/sheet.tests.
 
-The first four are in tests/model.tests, which compares whole fits and refusals with a model that
-tries every set of cuts, with and without maximums and steps. Its scores are whole, fractional,
-negative, tied, neighboring and extreme.
+## Where things are
+
+Start at thresholds.stet, which is the only module that callers import. It has `fit` and
+`Fit.sheet`, with their claims. Most of those claims' terms are defined in rules.stet. The claims
+about lookups are in lookup.stet, and the one about rounding is on `cut_at` in edges.stet.
+
+- inputs.stet has the examples and actions, and costs.stet adds up their costs. checks.stet refuses
+  bad input, and problems.stet words each of `fit`'s refusals.
+- The search works with *edges*, which are the positions among the sorted examples where a cut can
+  go. edges.stet finds them, and reach.stet finds those that the size limits allow. search.stet and
+  window.stet choose the cheapest, or else nearest.stet explains why the limits can't be met.
+- rounding.stet and steps.stet choose the number for a cut, with the arithmetic in decimals.stet.
+- lookup.stet, bands.stet and shifts.stet make the parts of a fit. sheet.stet words the sheet, and
+  line_breaks.stet says which names it can't show.
+- proofs/ has the longer lemmas, and NOTES.md has the rules that a change must keep.
+
+A module's own tests are beside it, in the .tests file of the same name, and helpers.tests has the
+example that they share. The folder tests/ has tests that use the package as a caller would. The
+folder test/ is where Stet looks for scripts, which run as real programs. Those try the largest
+inputs, and build outside projects, such as the first example above.
+
+To check a change, run `stet prove --thorough` and then `stet test --thorough --scripts`.
